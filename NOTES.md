@@ -1,0 +1,23 @@
+# Notes
+
+## Open questions
+SPEC.md is a brief, so these were decided here. The owner may want them otherwise.
+
+- **What can a definition say?** It can join kinds with "and", and ask for a part with "some".
+  There is no "not", "or", "only" or counting. With those, applying rules until nothing new follows
+  would miss placements.
+- **Is a kit that contains an impossible part impossible too?** Yes, since nothing could be that part.
+- **Does an impossible category appear in the hierarchy?** No. In logic it falls under every
+  category, so it's listed apart.
+- **Is finding an impossible category a failure of the command?** No. It's part of the report, and
+  the exit code is 0.
+
+## Rules that must always hold
+1. Every placement traces back, step by step, to definitions that the editors stated.
+2. A missing fact is never treated as false. A category is placed, called a duplicate or called
+   impossible only if that's so whatever else is true of the listings.
+3. No placement that follows from the definitions is missed.
+4. The hierarchy lists only direct parents, and no placement is lost by leaving out the others.
+5. A category that falls under two kinds that exclude each other is always marked impossible.
+6. Two categories are reported as equivalent exactly when each falls under the other, and something
+   could belong to them.
