@@ -1,0 +1,87 @@
+// Splits one line of a definitions file into keywords, names and punctuation.
+import unicode
+
+pub table Keyword | text: Str {
+  category        | "category"
+  relation        | "relation"
+  for_every       | "every"
+  exclusive       | "exclusive"
+  transitive      | "transitive"
+  is_a            | "is"
+  means           | "means"
+  implies         | "implies"
+  then            | "then"
+  also            | "and"
+  at_least_one    | "some"
+  anything        | "anything"
+  nothing         | "nothing"
+}
+
+pub type Token = keyword(Keyword) | name(Text) | open | close | comma
+
+// A mistake in one line. The column counts characters from 1.
+pub data Mistake { column: Int, message: Text }
+
+pub data Located { token: Token, column: Int }
+
+// Returns the name as it has to be written in a file, which is in quotes unless it's a plain word.
+pub fn written(name: Str) -> Text {
+  if name.chars.all(is_in_word) and keyword_for(name) is none { name } else { "\"{name}\"" }
+}
+
+fn keyword_for(word: Str) -> Keyword? { Keyword.all.first_where(keyword => keyword.text == word) }
+
+// The full-width forms are here because a Japanese keyboard types them.
+fn punctuation(c: Char) -> Token? {
+  match c {
+    '(' | '（' => :open
+    ')' | '）' => :close
+    ',' | '，' | '、' => :comma
+    else => none
+  }
+}
+
+fn starts_comment(c: Char) -> Bool { c is '#' | '＃' }
+
+fn is_in_word(c: Char) -> Bool {
+  not (c.is_space() or c == '"' or starts_comment(c) or c.is_unsafe_to_print())
+    and punctuation(c) is none
+}
+
+pub fn split(line: Str) -> List<Located> {
+  var found = List<Located>(), rest = line, column = 1
+  while rest.chars.first() is some(c) and not starts_comment(c) {
+    var size = c.utf8_size()
+    if punctuation(c) is some(token) {
+      found.push(Located { token, column })
+    } else if c == '"' {
+      name = quoted_name(rest[1..], column)
+      found.push(Located { token: :name(name), column })
+      size = name.size + 2
+    } else if is_in_word(c) {
+      (word, _) = unicode.split_prefix_where(rest, is_in_word)
+      token: Token = if keyword_for(word) is some(known) { :keyword(known) } else { :name(word) }
+      found.push(Located { token, column })
+      size = word.size
+    } else if not c.is_space() {
+      fail control_character(column)
+    }
+
+    column += rest[..size].char_count()
+    rest = rest[size..]
+  }
+
+  found
+}
+
+// Reads up to the closing quote. The opening one was at `column`.
+fn quoted_name(text: Str, column: Int) -> Str {
+  (name, some(_)) = text.cut('"') else fail Mistake { column, message: "this quote isn't closed" }
+  if name.chars.any(c => c.is_unsafe_to_print()) { fail control_character(column) }
+  if name.chars.all(c => c.is_space()) { fail Mistake { column, message: "a name can't be blank" } }
+  name
+}
+
+fn control_character(column: Int) -> Mistake {
+  Mistake { column, message: "a name can't have a control character" }
+}

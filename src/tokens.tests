@@ -1,0 +1,40 @@
+fn tokens_of(line: Str) -> List<Token> { split(line).map(found => found.token) }
+
+test "words, punctuation and comments" {
+  expect tokens_of("every A is (B,C) # and D") == [
+    :keyword(:for_every),
+    :name("A"),
+    :keyword(:is_a),
+    :open,
+    :name("B"),
+    :comma,
+    :name("C"),
+    :close,
+  ]
+  expect tokens_of(" \t").is_empty() and tokens_of("# \"").is_empty()
+}
+
+test "full-width spaces and punctuation are read like the ASCII ones" {
+  expect tokens_of("新品、中古\u{3000}（本，CD）＃メモ") == tokens_of("新品, 中古 (本, CD)")
+  expect split("新品、\u{3000}\"中 古\" 本").map(found => found.column) == [1, 3, 5, 11]
+}
+
+test "quotes make a name of anything" {
+  expect tokens_of(`"and" "Toys, games (#1)"`) == [:name("and"), :name("Toys, games (#1)")]
+  expect written("and") == `"and"` and written("a b") == `"a b"` and written("カメラ") == "カメラ"
+}
+
+test "a name that can't be shown is refused" {
+  expect split(`a "b`) fails Mistake { column: 3, message: "this quote isn't closed" }
+  expect split("\"\u{3000}\"") fails Mistake { column: 1, message: "a name can't be blank" }
+  expect split(each("a\u{1b}[2J", " \"\u{202e}\"")) fails Mistake {
+    column: 2,
+    message: "a name can't have a control character",
+  }
+}
+
+test "any name that was read can be written and read again" (line: Text) {
+  for token in tokens_of(line) catch _ { [] } {
+    if token is :name(name) { expect tokens_of(written(name)) == [token] }
+  }
+}
