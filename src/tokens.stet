@@ -19,10 +19,30 @@ pub table Keyword | text: Str {
 
 pub type Token = keyword(Keyword) | name(Text) | open | close | comma
 
+pub fn Token.text(self) -> Text {
+  match self {
+    :keyword(keyword) => "the keyword \"{keyword.text}\""
+    :name(name) => written(name)
+    :open => `"("`
+    :close => `")"`
+    :comma => "a comma"
+  }
+}
+
 // A mistake in one line. The column counts characters from 1.
 pub data Mistake { column: Int, message: Text }
 
 pub data Located { token: Token, column: Int }
+
+// Names with the same key are the same name. Width, case and invisible characters don't count.
+pub fn name_key(name: Str) -> Text {
+  var visible = ""
+  for c in name.chars {
+    if not unicode.is_default_ignorable(c) { visible.push_char(c) }
+  }
+
+  unicode.name_key(unicode.nfkc(visible))
+}
 
 // Returns the name as it has to be written in a file, which is in quotes unless it's a plain word.
 pub fn written(name: Str) -> Text {
@@ -49,7 +69,20 @@ fn is_in_word(c: Char) -> Bool {
 }
 
 pub fn split(line: Str) -> List<Located> {
-  var found = List<Located>(), rest = line, column = 1
+  var found = List<Located>()
+  add_tokens(edit found, line)
+  found
+}
+
+// Returns the tokens that come before the line's first mistake, or all of them if it has none.
+pub fn before_mistake(line: Str) -> List<Token> {
+  var found = List<Located>()
+  add_tokens(edit found, line) catch Mistake(_) {}
+  found.map(each => each.token)
+}
+
+fn add_tokens(edit found: List<Located>, line: Str) {
+  var rest = line, column = 1
   while rest.chars.first() is some(c) and not starts_comment(c) {
     var size = c.utf8_size()
     if punctuation(c) is some(token) {
@@ -70,8 +103,6 @@ pub fn split(line: Str) -> List<Located> {
     column += rest[..size].char_count()
     rest = rest[size..]
   }
-
-  found
 }
 
 // Reads up to the closing quote. The opening one was at `column`.

@@ -1,0 +1,72 @@
+// What the editors stated. Each statement is kept with the number of its line.
+import ./terms { RelationId, Term, TermId, Terms }
+import ./tokens
+
+pub type LineNumber = Int
+
+// Every listing that's `narrow` is `broad`. A definition by "means" is one of these each way.
+pub data Inclusion { narrow: TermId, broad: TermId }
+
+pub data Definitions {
+  terms: Terms = Terms.new(),
+  relation_names: List<Text> = [],
+  inclusions: Map<Inclusion, LineNumber> = Map(),
+}
+
+// Returns the categories in the order that they were declared.
+pub fn Definitions.categories(self) -> List<TermId> {
+  var found = List<TermId>()
+  for at in 0..@terms.count() {
+    id = TermId(u32(at))
+    if @terms.get(id) is some(:category(_)) { found.push(id) }
+  }
+
+  found
+}
+
+pub fn Definitions.find_category(self, name: Str) -> TermId? {
+  key = tokens.name_key(name)
+  @categories().first_where(id => {
+    @terms.get(id) is some(:category(declared)) and tokens.name_key(declared) == key
+  })
+}
+
+pub fn Definitions.relation_text(self, relation: RelationId) -> Text {
+  tokens.written(@relation_names[Int(relation)])
+}
+
+// Returns the term as it would be written in a file.
+pub fn Definitions.text(self, id: TermId) -> Text {
+  match @term(id) {
+    :anything => "anything"
+    :nothing => "nothing"
+    :category(name) => tokens.written(name)
+    :both(_, _) => @joined_parts(id).map(part => @part_text(part)).join(" and ")
+    :related(relation, kind) => @related_text(relation, kind)
+  }
+}
+
+pub fn Definitions.related_text(self, relation: RelationId, kind: TermId) -> Text {
+  "{@relation_text(relation)} some {@part_text(kind)}"
+}
+
+fn Definitions.part_text(self, id: TermId) -> Text {
+  if @term(id) is :both(_, _) { "({@text(id)})" } else { @text(id) }
+}
+
+// "A and B and C" nests to the left, as deep as it's long, so this doesn't recurse.
+fn Definitions.joined_parts(self, id: TermId) -> List<TermId> {
+  var parts = List<TermId>(), rest = id
+  while @term(rest) is :both(left, right) {
+    parts.push(right)
+    rest = left
+  }
+
+  parts.push(rest)
+  parts.reverse()
+  parts
+}
+
+fn Definitions.term(self, id: TermId) -> read Term {
+  @terms.get(id) else panic("every id comes from these terms")
+}

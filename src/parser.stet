@@ -1,0 +1,157 @@
+// Reads a definitions file, which has a statement on each line. README.md describes them.
+import ./definitions { Definitions, Inclusion, LineNumber }
+import ./terms { RelationId, TermId }
+import ./tokens { Located, Mistake, Token }
+
+pub data LineMistake { line: LineNumber, mistake: Mistake }
+
+// Holds the first mistake of every line that has one, in order.
+pub data Refused { mistakes: List<LineMistake> }
+
+// The tokens of one line that haven't been read yet.
+type Line { number: LineNumber, rest: [Located], end_column: Int }
+
+type Declared<Id> { id: Id, line: LineNumber }
+
+// The names are kept by their `tokens.name_key`.
+type Parser {
+  stated: Definitions = Definitions {},
+  categories: Map<Text, Declared<TermId>> = Map(),
+  relations: Map<Text, Declared<RelationId>> = Map(),
+}
+
+pub fn parse(text: Str) -> Definitions {
+  var parser = Parser {}, mistakes = List<LineMistake>()
+  lines = text.lines()
+
+  // The names are collected first, since a line may use one that's declared further down.
+  for index, source in lines { parser.declare(tokens.before_mistake(source), index + 1) }
+  for index, source in lines {
+    parser.read_line(source, index + 1) catch mistake {
+      mistakes.push(LineMistake { line: index + 1, mistake })
+    }
+  }
+
+  if not mistakes.is_empty() { fail Refused { mistakes } }
+  take parser.stated
+}
+
+fn Parser.declare(edit self, found: [Token], line: LineNumber) {
+  [:keyword(keyword), :name(name), ..] = found else return
+  key = tokens.name_key(name)
+  if keyword == :category and not @categories.has(key) {
+    @categories[key] = Declared { id: @stated.terms.add(:category(name)), line }
+  } else if keyword == :relation and not @relations.has(key) {
+    @relations[key] = Declared { id: RelationId(u32(@stated.relation_names.size)), line }
+    @stated.relation_names.push(name)
+  }
+}
+
+fn Parser.read_line(edit self, source: Str, number: LineNumber) {
+  found = tokens.split(source)
+  if found.is_empty() { return }
+
+  var line = Line { number, rest: found, end_column: source.char_count() + 1 }
+  @read_statement(edit line) catch TooDeep(_) { fail line.mistake("this is nested too deeply") }
+  if not line.rest.is_empty() { fail line.expected("the end of the line") }
+}
+
+fn Parser.read_statement(edit self, edit line: Line) {
+  if line.eat(:keyword(:category)) {
+    @read_category(edit line)
+  } else if line.eat(:keyword(:relation)) {
+    _ = line.read_new_name(@relations, "relation")
+  } else if line.eat(:keyword(:for_every)) {
+    narrow = @read_description(edit line)
+    line.read(:keyword(:is_a), `"is"`)
+    @include(narrow, @read_description(edit line), line.number)
+  } else {
+    fail line.expected(`a statement, such as "category Lens" or "every Zoom is Lens"`)
+  }
+}
+
+fn Parser.read_category(edit self, edit line: Line) {
+  category = line.read_new_name(@categories, "category")
+  if line.eat(:keyword(:is_a)) {
+    @include(category, @read_description(edit line), line.number)
+  } else if line.eat(:keyword(:means)) {
+    meaning = @read_description(edit line)
+    @include(category, meaning, line.number)
+    @include(meaning, category, line.number)
+  } else if not line.rest.is_empty() {
+    fail line.expected(`"is", "means" or the end of the line`)
+  }
+}
+
+fn Parser.include(edit self, narrow: TermId, broad: TermId, line: LineNumber) {
+  _ = @stated.inclusions.get_or_insert(Inclusion { narrow, broad }, line)
+}
+
+fn Parser.read_description(edit self, edit line: Line) -> TermId {
+  var whole = @read_part(edit line)
+  while line.eat(:keyword(:also)) {
+    next = @read_part(edit line)
+    whole = @stated.terms.add(:both(whole, next))
+  }
+
+  whole
+}
+
+fn Parser.read_part(edit self, edit line: Line) -> TermId {
+  max_depth 1000
+
+  if line.eat(:keyword(:anything)) { return @stated.terms.add(:anything) }
+  if line.eat(:keyword(:nothing)) { return @stated.terms.add(:nothing) }
+  if line.eat(:open) {
+    inner = @read_description(edit line)
+    line.read(:close, `"and" or ")"`)
+    return inner
+  }
+
+  if line.rest.get(1)?.token != :keyword(:at_least_one) {
+    return line.read_name(@categories, "category").id
+  }
+
+  relation = line.read_name(@relations, "relation").id
+  line.read(:keyword(:at_least_one), `"some"`)
+  kind = @read_part(edit line)
+  @stated.terms.add(:related(relation, kind))
+}
+
+fn Line.eat(edit self, token: Token) -> Bool {
+  if @rest.first()?.token != token { return false }
+  @rest = @rest[1..]
+  true
+}
+
+fn Line.read(edit self, token: Token, description: Str) {
+  if not @eat(token) { fail @expected(description) }
+}
+
+fn Line.read_name<Id: Plain>(edit self, names: Map<Text, Declared<Id>>, sort: Str) -> Declared<Id> {
+  some(:name(name)) = @rest.first()?.token else fail @expected("a {sort}")
+  declared = names.get(tokens.name_key(name))
+    else fail @mistake("the {sort} {tokens.written(name)} isn't declared")
+  @rest = @rest[1..]
+  declared
+}
+
+// Reads the name that this line declares.
+fn Line.read_new_name<Id: Plain>(edit self, names: Map<Text, Declared<Id>>, sort: Str) -> Id {
+  column = @column()
+  declared = @read_name(names, sort)
+  if declared.line != @number {
+    fail Mistake { column, message: "this {sort} is already declared on line {declared.line}" }
+  }
+
+  declared.id
+}
+
+fn Line.column(self) -> Int { @rest.first()?.column else @end_column }
+
+fn Line.mistake(self, message: Str) -> Mistake { Mistake { column: @column(), message } }
+
+fn Line.expected(self, description: Str) -> Mistake {
+  next = @rest.first() else return @mistake("expected {description}")
+  @mistake("expected {description}, but found {next.token.text()}")
+}

@@ -1,0 +1,84 @@
+const declared = "category A\ncategory B\ncategory C\nrelation r\n"
+
+// Returns what the text states, as "LINE: NARROW < BROAD".
+fn inclusions_in(text: Str) -> List<Text> {
+  stated = parse(text)
+  stated.inclusions.map((each, line) => {
+    "{line}: {stated.text(each.narrow)} < {stated.text(each.broad)}"
+  })
+}
+
+fn mistakes_in(text: Str) -> List<Text> {
+  _ = parse(text) catch refused {
+    return refused.mistakes.map(each => "{each.line}:{each.mistake.column}: {each.mistake.message}")
+  }
+
+  []
+}
+
+test "is states one direction, and means states both" {
+  expect inclusions_in("category A is B\ncategory B means C and A\n\ncategory C\nevery C is A")
+    == ["1: A < B", "2: B < C and A", "2: C and A < B", "5: C < A"]
+}
+
+test "some takes the nearest part, and parentheses group" {
+  stated = parse("{declared}every r some A and B is r some (A and B)")
+  expect stated.inclusions.keys() is [only]
+    and stated.terms.get(only.narrow) is some(:both(_, _))
+    and stated.terms.get(only.broad) is some(:related(_, _))
+}
+
+test "a description is printed as it was written" {
+  text = each("anything", "nothing", "A and B and C", "A and (B and C)", "r some r some (A and B)")
+  expect inclusions_in("{declared}every A is {text}") == ["5: A < {text}"]
+}
+
+test "a name is the same in any width or case, and is printed as it was declared" {
+  expect inclusions_in(
+    "\u{feff}category バッグ\r\ncategory \"CD case\"\r\nevery \"ｃｄ CASE\" is ﾊﾞｯ\u{200b}ｸﾞ"
+  ) == [`3: "CD case" < バッグ`]
+}
+
+test "each line's mistake is reported" {
+  lines = [
+    "every A is Lense",
+    "every A is s some B",
+    "category a",
+    "relation r",
+    "category D = A",
+    "every A is B or C",
+    "every A is (B",
+    "every A B",
+    "category and",
+    "A is B",
+    "category E is \"F",
+    "every E is D and",
+  ]
+  expect mistakes_in(declared + lines.join("\n")) == [
+    "5:12: the category Lense isn't declared",
+    "6:12: the relation s isn't declared",
+    "7:10: this category is already declared on line 1",
+    "8:10: this relation is already declared on line 4",
+    `9:12: expected "is", "means" or the end of the line, but found =`,
+    "10:14: expected the end of the line, but found or",
+    `11:14: expected "and" or ")"`,
+    `12:9: expected "is", but found B`,
+    `13:10: expected a category, but found the keyword "and"`,
+    `14:1: expected a statement, such as "category Lens" or "every Zoom is Lens", but found A`,
+    "15:15: this quote isn't closed",
+    "16:17: expected a category",
+  ]
+}
+
+test "a description may be long, but not nested without end" {
+  long = "A" + " and B".repeat(20_000)
+  expect inclusions_in("{declared}every C is {long}") == ["5: C < {long}"]
+  expect mistakes_in("{declared}every A is {"r some ".repeat(999)}B").is_empty()
+  expect mistakes_in("{declared}every A is {"(".repeat(5000)}")
+    == ["5:1012: this is nested too deeply"]
+}
+
+test "any line is either read or reported" (found: List<Token>) {
+  words = found.map(token => if token is :keyword(word) { word.text } else { token.text() })
+  _ = mistakes_in(declared + words.join(" "))
+}

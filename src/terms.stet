@@ -1,0 +1,55 @@
+// The descriptions of listings that occur in the definitions. Each is stored once, under an id.
+
+pub type TermId = distinct u32
+pub type RelationId = distinct u32
+
+pub type Term =
+  | anything
+  | nothing
+  | category(Text)
+  | both(TermId, TermId)         // Bundle and Used
+  | related(RelationId, TermId)  // contains some Lens
+
+pub type Terms { list: List<Term> = [], ids: Map<Term, TermId> = Map() }
+  // The list and the map agree.
+  claim every term, id in @ids { @list.get(Int(id)) == term }
+  claim every at, term in @list { @ids.get(term) is some(id) and Int(id) == at }
+  // No term is a part of itself.
+  claim every at, term in @list { has_parts_before(term, at) }
+
+pub fn has_parts_before(term: Term, limit: Int) -> Bool {
+  match term {
+    :both(left, right) => Int(left) < limit and Int(right) < limit
+    :related(_, kind) => Int(kind) < limit
+    :anything | :nothing | :category(_) => true
+  }
+}
+
+pub fn Terms.new() -> Terms { Terms {} }
+
+pub fn Terms.count(self) -> Size { @list.size }
+
+pub fn Terms.get(self, id: TermId) -> read Term? { @list.get(Int(id)) }
+
+pub fn Terms.id_of(self, term: Term) -> TermId? { @ids.get(term) }
+
+// Returns the term's id, and gives it one if it's new.
+pub fn Terms.add(edit self, term: Term) -> TermId {
+  require has_parts_before(term, @count())
+
+  claim @get(result) == term
+
+  if @ids.get(term) is some(known) { return known }
+  id = TermId(u32(@list.size))
+  @list.push(term)
+  @ids[term] = id
+  id
+}
+
+test "a term that's added twice has one id" {
+  var terms = Terms.new()
+  lens = terms.add(:category("Lens"))
+  kit = terms.add(:related(0, lens))
+  expect kit != lens and terms.add(:related(0, lens)) == kit and terms.count() == 2
+  expect terms.id_of(:category("Lens")) == lens and terms.id_of(:nothing) is none
+}
