@@ -15,13 +15,7 @@ pub data Definitions {
 
 // Returns the categories in the order that they were declared.
 pub fn Definitions.categories(self) -> List<TermId> {
-  var found = List<TermId>()
-  for at in 0..@terms.count() {
-    id = TermId(u32(at))
-    if @terms.get(id) is some(:category(_)) { found.push(id) }
-  }
-
-  found
+  @terms.ids().filter(id => @terms.get(id) is some(:category(_)))
 }
 
 pub fn Definitions.find_category(self, name: Str) -> TermId? {

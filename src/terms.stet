@@ -10,10 +10,10 @@ pub type Term =
   | both(TermId, TermId)         // Bundle and Used
   | related(RelationId, TermId)  // contains some Lens
 
-pub type Terms { list: List<Term> = [], ids: Map<Term, TermId> = Map() }
+pub type Terms { list: List<Term> = [], by_term: Map<Term, TermId> = Map() }
   // The list and the map agree.
-  claim every term, id in @ids { @list.get(Int(id)) == term }
-  claim every at, term in @list { @ids.get(term) is some(id) and Int(id) == at }
+  claim every term, id in @by_term { @list.get(Int(id)) == term }
+  claim every at, term in @list { @by_term.get(term) is some(id) and Int(id) == at }
   // No term is a part of itself.
   claim every at, term in @list { has_parts_before(term, at) }
 
@@ -29,9 +29,11 @@ pub fn Terms.new() -> Terms { Terms {} }
 
 pub fn Terms.count(self) -> Size { @list.size }
 
+pub fn Terms.ids(self) -> List<TermId> { List.filled_by(@list.size, at => TermId(u32(at))) }
+
 pub fn Terms.get(self, id: TermId) -> read Term? { @list.get(Int(id)) }
 
-pub fn Terms.id_of(self, term: Term) -> TermId? { @ids.get(term) }
+pub fn Terms.id_of(self, term: Term) -> TermId? { @by_term.get(term) }
 
 // Returns the term's id, and gives it one if it's new.
 pub fn Terms.add(edit self, term: Term) -> TermId {
@@ -39,10 +41,10 @@ pub fn Terms.add(edit self, term: Term) -> TermId {
 
   claim @get(result) == term
 
-  if @ids.get(term) is some(known) { return known }
+  if @by_term.get(term) is some(known) { return known }
   id = TermId(u32(@list.size))
   @list.push(term)
-  @ids[term] = id
+  @by_term[term] = id
   id
 }
 

@@ -1,0 +1,69 @@
+// The rules of inference: the facts that can be deduced, and the steps that deduce them.
+import ./definitions { Definitions, Inclusion }
+import ./terms { RelationId, TermId }
+
+// Each fact is about every listing that fits its subject.
+pub type Fact =
+  | under(subject: TermId, kind: TermId)
+  | link(subject: TermId, relation: RelationId, target: TermId)
+  | impossible(subject: TermId)
+
+// One use of a rule. No rule has the absence of a fact among its premises.
+pub type Step =
+  | itself(subject: TermId)
+  | anything(subject: TermId, whole: TermId)
+  | stated(subject: TermId, narrow: TermId, broad: TermId)
+  | split(subject: TermId, whole: TermId, part: TermId)
+  | joined(subject: TermId, left: TermId, right: TermId, whole: TermId)
+  | unfolded(subject: TermId, whole: TermId, relation: RelationId, target: TermId)
+  | folded(subject: TermId, relation: RelationId, target: TermId, kind: TermId, whole: TermId)
+  | nothing(subject: TermId, kind: TermId)
+  | impossible_part(subject: TermId, relation: RelationId, target: TermId)
+
+pub fn Step.premises(self) -> List<Fact> {
+  match self {
+    :itself(_) => []
+    :anything(subject, _) => [:under(subject, subject)]
+    :stated(subject, narrow, _) => [:under(subject, narrow)]
+    :split(subject, whole, _) => [:under(subject, whole)]
+    :joined(subject, left, right, _) => [:under(subject, left), :under(subject, right)]
+    :unfolded(subject, whole, _, _) => [:under(subject, whole)]
+    :folded(subject, relation, target, kind, _) => {
+      [:link(subject, relation, target), :under(target, kind)]
+    }
+    :nothing(subject, kind) => [:under(subject, kind)]
+    :impossible_part(subject, relation, target) => {
+      [:link(subject, relation, target), :impossible(target)]
+    }
+  }
+}
+
+pub fn Step.conclusion(self) -> Fact {
+  match self {
+    :itself(subject) => :under(subject, subject)
+    :anything(subject, whole) => :under(subject, whole)
+    :stated(subject, _, broad) => :under(subject, broad)
+    :split(subject, _, part) => :under(subject, part)
+    :joined(subject, _, _, whole) => :under(subject, whole)
+    :unfolded(subject, _, relation, target) => :link(subject, relation, target)
+    :folded(subject, _, _, _, whole) => :under(subject, whole)
+    :nothing(subject, _) => :impossible(subject)
+    :impossible_part(subject, _, _) => :impossible(subject)
+  }
+}
+
+// Whether the definitions say what the step takes them to say.
+pub spec fn is_allowed(stated: Definitions, step: Step) -> Bool {
+  match step {
+    :itself(_) | :impossible_part(_, _, _) => true
+    :anything(_, whole) => stated.terms.get(whole) == :anything
+    :stated(_, narrow, broad) => stated.inclusions.has(Inclusion { narrow, broad })
+    :split(_, whole, part) => {
+      stated.terms.get(whole) is some(:both(left, right)) and (part == left or part == right)
+    }
+    :joined(_, left, right, whole) => stated.terms.get(whole) == :both(left, right)
+    :unfolded(_, whole, relation, target) => stated.terms.get(whole) == :related(relation, target)
+    :folded(_, relation, _, kind, whole) => stated.terms.get(whole) == :related(relation, kind)
+    :nothing(_, kind) => stated.terms.get(kind) == :nothing
+  }
+}

@@ -1,0 +1,124 @@
+// A slow, plain classifier for tests to compare with, and random catalogs to try it on. It uses no
+// rules of inference. It makes up one listing for each category, and gives it only what the
+// statements force it to have.
+import random
+
+pub const names: List<Text> = ["A", "B", "C", "D", "E", "F"]
+const relations: List<Text> = ["r", "s", "t"]
+
+type Kind = anything | nothing | named(Text) | all_of(List<Kind>) | with_part(Text, Kind)
+type Statement = each_is(Kind, Kind)
+
+pub type Catalog { statements: List<Statement> }
+
+pub fn random_catalog(seed: Int) -> Catalog {
+  var rng = random.new(seed), statements = List<Statement>()
+  for _ in 0..rng.between(2, 12) {
+    name = Kind.named(names[rng.below(names.size)])
+    kind = random_kind(edit rng, 2)
+    match rng.below(5) {
+      0 | 1 => statements.push(:each_is(name, kind))
+      2 | 3 => statements.append([:each_is(name, kind), :each_is(kind, name)])
+      else => statements.push(:each_is(random_kind(edit rng, 2), kind))
+    }
+  }
+
+  Catalog { statements }
+}
+
+fn random_kind(edit rng: random.Rng, depth: Int) -> Kind {
+  match rng.below(if depth == 0 { 30 } else { 70 }) {
+    0 => if rng.chance(0.3) { :nothing } else { :anything }
+    1..=29 => :named(names[rng.below(names.size)])
+    30..=44 => :all_of(List.filled_by(2 + rng.below(2), _ => random_kind(edit rng, depth - 1)))
+    else => :with_part(relations[rng.below(relations.size)], random_kind(edit rng, depth - 1))
+  }
+}
+
+fn Kind.text(self) -> Text {
+  match self {
+    :anything => "anything"
+    :nothing => "nothing"
+    :named(name) => name
+    :all_of(parts) => "({parts.map(part => part.text()).join(" and ")})"
+    :with_part(relation, part) => "{relation} some {part.text()}"
+  }
+}
+
+pub fn Catalog.text(self) -> Text {
+  lines = @statements.map(statement => match statement {
+    :each_is(narrow, broad) => "every {narrow.text()} is {broad.text()}"
+  })
+
+  declarations() + lines.join("\n")
+}
+
+pub fn declarations() -> Text {
+  (names.map(name => "category {name}\n") + relations.map(name => "relation {name}\n")).join("")
+}
+
+// A listing is known by the text of the kind that it was made up for.
+pub type Market {
+  listings: Set<Text> = Set(),
+  labels: Set<(Text, Text)> = Set(),
+  links: Set<(Text, Text, Text)> = Set(),
+  impossible: Set<Text> = Set(),
+}
+
+pub fn Catalog.market(self) -> Market {
+  var market = Market {}, before = -1
+  for name in names { market.make_up(:named(name)) }
+  while market.extent() != before {
+    before = market.extent()
+    for statement in @statements { market.enforce(statement) }
+    for (listing, _, part) in market.links.keys() {
+      if market.impossible.has(part) { market.impossible.add(listing) }
+    }
+  }
+
+  market
+}
+
+pub fn Market.is_impossible(self, name: Str) -> Bool { @impossible.has(name) }
+
+pub fn Market.is_under(self, narrow: Str, broad: Str) -> Bool { @fits(narrow, :named(broad)) }
+
+fn Market.extent(self) -> Int {
+  @listings.size + @labels.size + @links.size + @impossible.size
+}
+
+fn Market.enforce(edit self, statement: Statement) {
+  match statement {
+    :each_is(narrow, broad) => for listing in @listings.keys() {
+      if @fits(listing, narrow) { @make_fit(listing, broad) }
+    }
+  }
+}
+
+fn Market.fits(self, listing: Str, kind: Kind) -> Bool {
+  match kind {
+    :anything => true
+    :nothing => false
+    :named(name) => @labels.has((Text(listing), name))
+    :all_of(parts) => parts.all(part => @fits(listing, part))
+    :with_part(relation, part) =>
+      @links.any(((from, by, to)) => { from == listing and by == relation and @fits(to, part) })
+  }
+}
+
+fn Market.make_up(edit self, kind: Kind) {
+  if @listings.add(kind.text()) { @make_fit(kind.text(), kind) }
+}
+
+fn Market.make_fit(edit self, listing: Str, kind: Kind) {
+  match kind {
+    :anything => {}
+    :nothing => @impossible.add(listing)
+    :named(name) => @labels.add((Text(listing), name))
+    :all_of(parts) => for part in parts { @make_fit(listing, part) }
+    :with_part(relation, part) => {
+      @make_up(part)
+      @links.add((Text(listing), relation, part.text()))
+    }
+  }
+}

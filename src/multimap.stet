@@ -1,0 +1,23 @@
+// A map that holds a list of values for each key.
+
+pub type Multimap<K: Key + Plain, V: Equal + Plain> { lists: Map<K, List<V>> = Map() }
+
+pub fn Multimap.new<K: Key + Plain, V: Equal + Plain>() -> Multimap<K, V> { Multimap {} }
+
+pub fn Multimap.get(self, key: K) -> [V] {
+  list = @lists.get(key) else return []
+  list
+}
+
+pub fn Multimap.add(edit self, key: K, value: V) {
+  claim @get(key) == (old self).get(key) + [value]
+  claim every other: K { other == key or @get(other) == (old self).get(other) }
+
+  @lists.get_or_insert(key, []).push(value)
+}
+
+test "values are kept in order under their own key" {
+  var map = Multimap<Int, Int>()
+  for value in [3, 4, 1] { map.add(value % 2, value) }
+  expect map.get(1) == [3, 1] and map.get(0) == [4] and map.get(2).is_empty()
+}
