@@ -13,10 +13,10 @@ pub data Definitions {
   inclusions: Map<Inclusion, LineNumber> = Map(),
 }
 
+pub fn Definitions.is_category(self, id: TermId) -> Bool { @terms.get(id) is some(:category(_)) }
+
 // Returns the categories in the order that they were declared.
-pub fn Definitions.categories(self) -> List<TermId> {
-  @terms.ids().filter(id => @terms.get(id) is some(:category(_)))
-}
+pub fn Definitions.categories(self) -> List<TermId> { @terms.ids().filter(id => @is_category(id)) }
 
 pub fn Definitions.find_category(self, name: Str) -> TermId? {
   key = tokens.name_key(name)

@@ -31,6 +31,11 @@ pub fn Deductions.falls_under(self, narrow: TermId, broad: TermId) -> Bool {
   @known.has(:under(narrow, broad)) or @is_impossible(narrow)
 }
 
+// Returns the categories that a possible category falls under, including itself.
+pub fn Deductions.categories_over(self, category: TermId) -> List<TermId> {
+  @known.kinds_of(category).filter(kind => @stated.is_category(kind))
+}
+
 fn saturate(stated: Definitions) -> Facts {
   index = index_of(stated)
   var known = Facts.new(), done = 0
