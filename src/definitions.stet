@@ -7,10 +7,15 @@ pub type LineNumber = Int
 // Every listing that's `narrow` is `broad`. A definition by "means" is one of these each way.
 pub data Inclusion { narrow: TermId, broad: TermId }
 
+// The kind is one of those that a line says exclude each other. Storing every pair of them would
+// take too much room for a long list, such as the brands.
+pub data Exclusion { line: LineNumber, kind: TermId }
+
 pub data Definitions {
   terms: Terms = Terms.new(),
   relation_names: List<Text> = [],
   inclusions: Map<Inclusion, LineNumber> = Map(),
+  exclusions: Set<Exclusion> = Set(),
 }
 
 pub fn Definitions.is_category(self, id: TermId) -> Bool { @terms.get(id) is some(:category(_)) }

@@ -1,5 +1,5 @@
 // The rules of inference: the facts that can be deduced, and the steps that deduce them.
-import ./definitions { Definitions, Inclusion }
+import ./definitions { Definitions, Exclusion, Inclusion, LineNumber }
 import ./terms { RelationId, TermId }
 
 // Each fact is about every listing that fits its subject.
@@ -18,6 +18,7 @@ pub type Step =
   | unfolded(subject: TermId, whole: TermId, relation: RelationId, target: TermId)
   | folded(subject: TermId, relation: RelationId, target: TermId, kind: TermId, whole: TermId)
   | nothing(subject: TermId, kind: TermId)
+  | excluded(subject: TermId, first: TermId, second: TermId, line: LineNumber)
   | impossible_part(subject: TermId, relation: RelationId, target: TermId)
 
 pub fn Step.premises(self) -> List<Fact> {
@@ -32,6 +33,7 @@ pub fn Step.premises(self) -> List<Fact> {
       [:link(subject, relation, target), :under(target, kind)]
     }
     :nothing(subject, kind) => [:under(subject, kind)]
+    :excluded(subject, first, second, _) => [:under(subject, first), :under(subject, second)]
     :impossible_part(subject, relation, target) => {
       [:link(subject, relation, target), :impossible(target)]
     }
@@ -48,6 +50,7 @@ pub fn Step.conclusion(self) -> Fact {
     :unfolded(subject, _, relation, target) => :link(subject, relation, target)
     :folded(subject, _, _, _, whole) => :under(subject, whole)
     :nothing(subject, _) => :impossible(subject)
+    :excluded(subject, _, _, _) => :impossible(subject)
     :impossible_part(subject, _, _) => :impossible(subject)
   }
 }
@@ -65,5 +68,10 @@ pub spec fn is_allowed(stated: Definitions, step: Step) -> Bool {
     :unfolded(_, whole, relation, target) => stated.terms.get(whole) == :related(relation, target)
     :folded(_, relation, _, kind, whole) => stated.terms.get(whole) == :related(relation, kind)
     :nothing(_, kind) => stated.terms.get(kind) == :nothing
+    :excluded(_, first, second, line) => {
+      first != second
+        and stated.exclusions.has(Exclusion { line, kind: first })
+        and stated.exclusions.has(Exclusion { line, kind: second })
+    }
   }
 }

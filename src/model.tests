@@ -7,7 +7,7 @@ pub const names: List<Text> = ["A", "B", "C", "D", "E", "F"]
 const relations: List<Text> = ["r", "s", "t"]
 
 type Kind = anything | nothing | named(Text) | all_of(List<Kind>) | with_part(Text, Kind)
-type Statement = each_is(Kind, Kind)
+type Statement = each_is(Kind, Kind) | exclusive(List<Kind>)
 
 pub type Catalog { statements: List<Statement> }
 
@@ -21,6 +21,12 @@ pub fn random_catalog(seed: Int) -> Catalog {
       2 | 3 => statements.append([:each_is(name, kind), :each_is(kind, name)])
       else => statements.push(:each_is(random_kind(edit rng, 2), kind))
     }
+  }
+
+  for _ in 0..rng.below(3) {
+    var kinds = List<Kind>()
+    for _ in 0..2 + rng.below(2) { kinds.push_unique(random_kind(edit rng, rng.below(2))) }
+    if kinds.size > 1 { statements.push(:exclusive(kinds)) }
   }
 
   Catalog { statements }
@@ -48,6 +54,7 @@ fn Kind.text(self) -> Text {
 pub fn Catalog.text(self) -> Text {
   lines = @statements.map(statement => match statement {
     :each_is(narrow, broad) => "every {narrow.text()} is {broad.text()}"
+    :exclusive(kinds) => "exclusive {kinds.map(kind => kind.text()).join(", ")}"
   })
 
   declarations() + lines.join("\n")
@@ -91,6 +98,9 @@ fn Market.enforce(edit self, statement: Statement) {
   match statement {
     :each_is(narrow, broad) => for listing in @listings.keys() {
       if @fits(listing, narrow) { @make_fit(listing, broad) }
+    }
+    :exclusive(kinds) => for listing in @listings.keys() {
+      if kinds.count(kind => @fits(listing, kind)) > 1 { @impossible.add(listing) }
     }
   }
 }

@@ -1,5 +1,5 @@
 // Reads a definitions file, which has a statement on each line. README.md describes them.
-import ./definitions { Definitions, Inclusion, LineNumber }
+import ./definitions { Definitions, Exclusion, Inclusion, LineNumber }
 import ./terms { RelationId, TermId }
 import ./tokens { Located, Mistake, Token }
 
@@ -65,6 +65,11 @@ fn Parser.read_statement(edit self, edit line: Line) {
     narrow = @read_description(edit line)
     line.read(:keyword(:is_a), `"is"`)
     @include(narrow, @read_description(edit line), line.number)
+  } else if line.eat(:keyword(:exclusive)) {
+    @read_excluded_kind(edit line)
+    line.read(:comma, "a comma and another kind")
+    @read_excluded_kind(edit line)
+    while line.eat(:comma) { @read_excluded_kind(edit line) }
   } else {
     fail line.expected(`a statement, such as "category Lens" or "every Zoom is Lens"`)
   }
@@ -80,6 +85,14 @@ fn Parser.read_category(edit self, edit line: Line) {
     @include(meaning, category, line.number)
   } else if not line.rest.is_empty() {
     fail line.expected(`"is", "means" or the end of the line`)
+  }
+}
+
+fn Parser.read_excluded_kind(edit self, edit line: Line) {
+  column = line.column()
+  kind = @read_description(edit line)
+  if not @stated.exclusions.add(Exclusion { line: line.number, kind }) {
+    fail Mistake { column, message: "{@stated.text(kind)} is listed twice" }
   }
 }
 

@@ -70,6 +70,15 @@ test "each line's mistake is reported" {
   ]
 }
 
+test "exclusive needs at least two kinds, all different" {
+  expect mistakes_in("{declared}exclusive A\nexclusive A, B, a\nexclusive A, B,\nexclusive A, B, C")
+    == [
+      "5:12: expected a comma and another kind",
+      "6:17: A is listed twice",
+      "7:16: expected a category",
+    ]
+}
+
 test "a description may be long, but not nested without end" {
   long = "A" + " and B".repeat(20_000)
   expect inclusions_in("{declared}every C is {long}") == ["5: C < {long}"]

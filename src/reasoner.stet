@@ -1,5 +1,5 @@
 // Applies the rules to the definitions until nothing new follows.
-import ./definitions { Definitions }
+import ./definitions { Definitions, Exclusion, LineNumber }
 import ./facts { Facts }
 import ./multimap { Multimap }
 import ./inference { Fact, Step }
@@ -11,6 +11,8 @@ type Index {
   rights: Multimap<TermId, TermId> = Multimap(),  // From "A and B", B is under the key A.
   lefts: Multimap<TermId, TermId> = Multimap(),
   relations: Multimap<TermId, RelationId> = Multimap(),  // From "r some A", r is under the key A.
+  exclusive_lines: Multimap<TermId, LineNumber> = Multimap(),
+  exclusive_kinds: Multimap<LineNumber, TermId> = Multimap(),
 }
 
 // The definitions, with all that follows from them.
@@ -65,6 +67,11 @@ fn subjects(stated: Definitions) -> List<TermId> {
 fn index_of(stated: Definitions) -> Index {
   var index = Index {}
   for inclusion, _ in stated.inclusions { index.broader.add(inclusion.narrow, inclusion.broad) }
+  for exclusion in stated.exclusions {
+    index.exclusive_lines.add(exclusion.kind, exclusion.line)
+    index.exclusive_kinds.add(exclusion.line, exclusion.kind)
+  }
+
   for id in stated.terms.ids() {
     match stated.terms.get(id) {
       some(:both(left, right)) => {
@@ -89,6 +96,7 @@ fn consequences(stated: Definitions, index: Index, known: Facts, fact: Fact) -> 
         + joins_as_left(stated, index, known, subject, kind)
         + joins_as_right(stated, index, known, subject, kind)
         + folds_of_kind(stated, index, known, subject, kind)
+        + clashes(stated, index, known, subject, kind)
     }
     :link(subject, relation, target) => {
       folds_of_link(stated, known, subject, relation, target)
@@ -189,4 +197,22 @@ fn fold(
   kind: TermId,
 ) -> Step? {
   :folded(subject, relation, target, kind, try stated.terms.id_of(:related(relation, kind)))
+}
+
+fn clashes(
+  stated: Definitions,
+  index: Index,
+  known: Facts,
+  subject: TermId,
+  kind: TermId,
+) -> List<Step> {
+  index.exclusive_lines.get(kind).flat_map(line => {
+    shorter(index.exclusive_kinds.get(line), known.kinds_of(subject))
+      .filter(
+        other => other != kind
+          and stated.exclusions.has(Exclusion { line, kind: other })
+          and known.has(:under(subject, other))
+      )
+      .map(other => Step.excluded(subject, other, kind, line))
+  })
 }

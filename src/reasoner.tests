@@ -38,6 +38,32 @@ test "an impossible part makes the whole impossible, but not the other way aroun
   expect verdict(statements, "A") == "impossible" and verdict(statements, "C") == ""
 }
 
+test "any two kinds in an exclusive list make a category impossible" {
+  statements = [
+    "exclusive B, C, D",
+    "every E is D",
+    "every F is A",
+    "every A is {each("B", "C")} and E",
+  ]
+  expect verdict(statements, each("A", "F")) == "impossible" and verdict(statements, "E") == "D"
+}
+
+test "kinds from different lists don't clash, and nor do separate parts" {
+  expect verdict(["exclusive B, C", "exclusive C, D", "every A is B and D"], "A") == "B D"
+  expect verdict(["exclusive B, C", "every A is B and r some B and r some C"], "A") == "B"
+  expect verdict(["exclusive B, C", "every A is r some (B and C)"], "A") == "impossible"
+}
+
+test "a kind that falls under one that it excludes is impossible" {
+  statements = ["exclusive A, B", "every A is B"]
+  expect verdict(statements, "A") == "impossible" and verdict(statements, "B") == ""
+}
+
+test "ruling out the other kinds doesn't place a category in the last" {
+  statements = ["every B is D", "every C is D", "exclusive B, C", "every A is D", "exclusive A, B"]
+  expect verdict(statements, "A") == "D"
+}
+
 test "agrees with the model on random catalogs" {
   for seed in 0..1000 {
     catalog = model.random_catalog(seed)
