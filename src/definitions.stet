@@ -11,11 +11,19 @@ pub data Inclusion { narrow: TermId, broad: TermId }
 // take too much room for a long list, such as the brands.
 pub data Exclusion { line: LineNumber, kind: TermId }
 
+// Whatever is related by `narrow` is related by `broad` too.
+pub data Implication { narrow: RelationId, broad: RelationId }
+
+// Following `first` and then `second` is one way of following `whole`.
+pub data Chain { first: RelationId, second: RelationId, whole: RelationId }
+
 pub data Definitions {
   terms: Terms = Terms.new(),
   relation_names: List<Text> = [],
   inclusions: Map<Inclusion, LineNumber> = Map(),
   exclusions: Set<Exclusion> = Set(),
+  implications: Map<Implication, LineNumber> = Map(),
+  chains: Map<Chain, LineNumber> = Map(),
 }
 
 pub fn Definitions.is_category(self, id: TermId) -> Bool { @terms.get(id) is some(:category(_)) }

@@ -11,6 +11,7 @@ pub type Facts {
   positions: Map<Fact, Size> = Map(),
   kinds: Multimap<TermId, TermId> = Multimap(),
   sources: Multimap<TermId, Neighbor> = Multimap(),
+  targets: Multimap<TermId, Neighbor> = Multimap(),
 }
 
 pub fn Facts.new() -> Facts { Facts {} }
@@ -22,6 +23,8 @@ pub fn Facts.kinds_of(self, subject: TermId) -> [TermId] { @kinds.get(subject) }
 
 pub fn Facts.links_to(self, target: TermId) -> [Neighbor] { @sources.get(target) }
 
+pub fn Facts.links_from(self, subject: TermId) -> [Neighbor] { @targets.get(subject) }
+
 // Records the step, unless its conclusion is already known.
 pub fn Facts.add(edit self, step: Step) {
   fact = step.conclusion()
@@ -31,7 +34,10 @@ pub fn Facts.add(edit self, step: Step) {
   @steps.push(step)
   match fact {
     :under(subject, kind) => @kinds.add(subject, kind)
-    :link(subject, relation, target) => @sources.add(target, Neighbor { relation, term: subject })
+    :link(subject, relation, target) => {
+      @sources.add(target, Neighbor { relation, term: subject })
+      @targets.add(subject, Neighbor { relation, term: target })
+    }
     :impossible(_) => {}
   }
 }

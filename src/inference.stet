@@ -1,5 +1,5 @@
 // The rules of inference: the facts that can be deduced, and the steps that deduce them.
-import ./definitions { Definitions, Exclusion, Inclusion, LineNumber }
+import ./definitions { Chain, Definitions, Exclusion, Implication, Inclusion, LineNumber }
 import ./terms { RelationId, TermId }
 
 // Each fact is about every listing that fits its subject.
@@ -17,6 +17,8 @@ pub type Step =
   | joined(subject: TermId, left: TermId, right: TermId, whole: TermId)
   | unfolded(subject: TermId, whole: TermId, relation: RelationId, target: TermId)
   | folded(subject: TermId, relation: RelationId, target: TermId, kind: TermId, whole: TermId)
+  | implied(subject: TermId, narrow: RelationId, target: TermId, broad: RelationId)
+  | chained(subject: TermId, middle: TermId, target: TermId, chain: Chain)
   | nothing(subject: TermId, kind: TermId)
   | excluded(subject: TermId, first: TermId, second: TermId, line: LineNumber)
   | impossible_part(subject: TermId, relation: RelationId, target: TermId)
@@ -31,6 +33,10 @@ pub fn Step.premises(self) -> List<Fact> {
     :unfolded(subject, whole, _, _) => [:under(subject, whole)]
     :folded(subject, relation, target, kind, _) => {
       [:link(subject, relation, target), :under(target, kind)]
+    }
+    :implied(subject, narrow, target, _) => [:link(subject, narrow, target)]
+    :chained(subject, middle, target, chain) => {
+      [:link(subject, chain.first, middle), :link(middle, chain.second, target)]
     }
     :nothing(subject, kind) => [:under(subject, kind)]
     :excluded(subject, first, second, _) => [:under(subject, first), :under(subject, second)]
@@ -49,6 +55,8 @@ pub fn Step.conclusion(self) -> Fact {
     :joined(subject, _, _, whole) => :under(subject, whole)
     :unfolded(subject, _, relation, target) => :link(subject, relation, target)
     :folded(subject, _, _, _, whole) => :under(subject, whole)
+    :implied(subject, _, target, broad) => :link(subject, broad, target)
+    :chained(subject, _, target, chain) => :link(subject, chain.whole, target)
     :nothing(subject, _) => :impossible(subject)
     :excluded(subject, _, _, _) => :impossible(subject)
     :impossible_part(subject, _, _) => :impossible(subject)
@@ -67,6 +75,8 @@ pub spec fn is_allowed(stated: Definitions, step: Step) -> Bool {
     :joined(_, left, right, whole) => stated.terms.get(whole) == :both(left, right)
     :unfolded(_, whole, relation, target) => stated.terms.get(whole) == :related(relation, target)
     :folded(_, relation, _, kind, whole) => stated.terms.get(whole) == :related(relation, kind)
+    :implied(_, narrow, _, broad) => stated.implications.has(Implication { narrow, broad })
+    :chained(_, _, _, chain) => stated.chains.has(chain)
     :nothing(_, kind) => stated.terms.get(kind) == :nothing
     :excluded(_, first, second, line) => {
       first != second

@@ -7,7 +7,12 @@ pub const names: List<Text> = ["A", "B", "C", "D", "E", "F"]
 const relations: List<Text> = ["r", "s", "t"]
 
 type Kind = anything | nothing | named(Text) | all_of(List<Kind>) | with_part(Text, Kind)
-type Statement = each_is(Kind, Kind) | exclusive(List<Kind>)
+
+type Statement =
+  | each_is(Kind, Kind)
+  | exclusive(List<Kind>)
+  | implies(Text, Text)
+  | chain(Text, Text, Text)
 
 pub type Catalog { statements: List<Statement> }
 
@@ -27,6 +32,15 @@ pub fn random_catalog(seed: Int) -> Catalog {
     var kinds = List<Kind>()
     for _ in 0..2 + rng.below(2) { kinds.push_unique(random_kind(edit rng, rng.below(2))) }
     if kinds.size > 1 { statements.push(:exclusive(kinds)) }
+  }
+
+  for _ in 0..rng.below(4) {
+    picked = List.filled_by(3, _ => relations[rng.below(relations.size)])
+    statements.push(match rng.below(3) {
+      0 => :implies(picked[0], picked[1])
+      1 => :chain(picked[0], picked[0], picked[0])
+      else => :chain(picked[0], picked[1], picked[2])
+    })
   }
 
   Catalog { statements }
@@ -55,6 +69,9 @@ pub fn Catalog.text(self) -> Text {
   lines = @statements.map(statement => match statement {
     :each_is(narrow, broad) => "every {narrow.text()} is {broad.text()}"
     :exclusive(kinds) => "exclusive {kinds.map(kind => kind.text()).join(", ")}"
+    :implies(narrow, broad) => "{narrow} implies {broad}"
+    :chain(first, second, whole) if first == second and second == whole => "transitive {whole}"
+    :chain(first, second, whole) => "{first} then {second} implies {whole}"
   })
 
   declarations() + lines.join("\n")
@@ -101,6 +118,14 @@ fn Market.enforce(edit self, statement: Statement) {
     }
     :exclusive(kinds) => for listing in @listings.keys() {
       if kinds.count(kind => @fits(listing, kind)) > 1 { @impossible.add(listing) }
+    }
+    :implies(narrow, broad) => for (from, by, to) in @links.keys() {
+      if by == narrow { @links.add((from, broad, to)) }
+    }
+    :chain(first, second, whole) => for (from, by, middle) in @links.keys() {
+      for to in @listings {
+        if by == first and @links.has((middle, second, to)) { @links.add((from, whole, to)) }
+      }
     }
   }
 }

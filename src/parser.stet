@@ -1,5 +1,5 @@
 // Reads a definitions file, which has a statement on each line. README.md describes them.
-import ./definitions { Definitions, Exclusion, Inclusion, LineNumber }
+import ./definitions { Chain, Definitions, Exclusion, Implication, Inclusion, LineNumber }
 import ./terms { RelationId, TermId }
 import ./tokens { Located, Mistake, Token }
 
@@ -70,6 +70,12 @@ fn Parser.read_statement(edit self, edit line: Line) {
     line.read(:comma, "a comma and another kind")
     @read_excluded_kind(edit line)
     while line.eat(:comma) { @read_excluded_kind(edit line) }
+  } else if line.eat(:keyword(:transitive)) {
+    relation = @read_relation(edit line)
+    chain = Chain { first: relation, second: relation, whole: relation }
+    _ = @stated.chains.get_or_insert(chain, line.number)
+  } else if line.rest.get(1)?.token is some(:keyword(:implies | :then)) {
+    @read_relation_rule(edit line)
   } else {
     fail line.expected(`a statement, such as "category Lens" or "every Zoom is Lens"`)
   }
@@ -94,6 +100,25 @@ fn Parser.read_excluded_kind(edit self, edit line: Line) {
   if not @stated.exclusions.add(Exclusion { line: line.number, kind }) {
     fail Mistake { column, message: "{@stated.text(kind)} is listed twice" }
   }
+}
+
+fn Parser.read_relation_rule(edit self, edit line: Line) {
+  first = @read_relation(edit line)
+  next = if line.eat(:keyword(:then)) { @read_relation(edit line) } else { none }
+  line.read(:keyword(:implies), `"implies"`)
+  implied = @read_relation(edit line)
+  if next is some(second) {
+    _ = @stated.chains.get_or_insert(Chain { first, second, whole: implied }, line.number)
+  } else {
+    _ = @stated.implications.get_or_insert(
+      Implication { narrow: first, broad: implied },
+      line.number,
+    )
+  }
+}
+
+fn Parser.read_relation(self, edit line: Line) -> RelationId {
+  line.read_name(@relations, "relation").id
 }
 
 fn Parser.include(edit self, narrow: TermId, broad: TermId, line: LineNumber) {
@@ -125,7 +150,7 @@ fn Parser.read_part(edit self, edit line: Line) -> TermId {
     return line.read_name(@categories, "category").id
   }
 
-  relation = line.read_name(@relations, "relation").id
+  relation = @read_relation(edit line)
   line.read(:keyword(:at_least_one), `"some"`)
   kind = @read_part(edit line)
   @stated.terms.add(:related(relation, kind))

@@ -79,6 +79,17 @@ test "exclusive needs at least two kinds, all different" {
     ]
 }
 
+test "a rule about relations names only relations" {
+  expect mistakes_in(
+    "{declared}transitive A\nr implies\nr then r then r implies r\nr then r implies r"
+  )
+    == [
+      "5:12: the relation A isn't declared",
+      "6:10: expected a relation",
+      `7:10: expected "implies", but found the keyword "then"`,
+    ]
+}
+
 test "a description may be long, but not nested without end" {
   long = "A" + " and B".repeat(20_000)
   expect inclusions_in("{declared}every C is {long}") == ["5: C < {long}"]

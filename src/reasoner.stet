@@ -1,5 +1,5 @@
 // Applies the rules to the definitions until nothing new follows.
-import ./definitions { Definitions, Exclusion, LineNumber }
+import ./definitions { Chain, Definitions, Exclusion, LineNumber }
 import ./facts { Facts }
 import ./multimap { Multimap }
 import ./inference { Fact, Step }
@@ -13,6 +13,9 @@ type Index {
   relations: Multimap<TermId, RelationId> = Multimap(),  // From "r some A", r is under the key A.
   exclusive_lines: Multimap<TermId, LineNumber> = Multimap(),
   exclusive_kinds: Multimap<LineNumber, TermId> = Multimap(),
+  broader_relations: Multimap<RelationId, RelationId> = Multimap(),
+  chains_by_first: Multimap<RelationId, Chain> = Multimap(),
+  chains_by_second: Multimap<RelationId, Chain> = Multimap(),
 }
 
 // The definitions, with all that follows from them.
@@ -72,6 +75,12 @@ fn index_of(stated: Definitions) -> Index {
     index.exclusive_kinds.add(exclusion.line, exclusion.kind)
   }
 
+  for rule, _ in stated.implications { index.broader_relations.add(rule.narrow, rule.broad) }
+  for chain, _ in stated.chains {
+    index.chains_by_first.add(chain.first, chain)
+    index.chains_by_second.add(chain.second, chain)
+  }
+
   for id in stated.terms.ids() {
     match stated.terms.get(id) {
       some(:both(left, right)) => {
@@ -100,6 +109,10 @@ fn consequences(stated: Definitions, index: Index, known: Facts, fact: Fact) -> 
     }
     :link(subject, relation, target) => {
       folds_of_link(stated, known, subject, relation, target)
+        + index.broader_relations.get(relation)
+          .map(broad => Step.implied(subject, relation, target, broad))
+        + chains_as_first(index, known, subject, relation, target)
+        + chains_as_second(index, known, subject, relation, target)
         + if known.has(:impossible(target)) {
           [Step.impossible_part(subject, relation, target)]
         } else {
@@ -214,5 +227,33 @@ fn clashes(
           and known.has(:under(subject, other))
       )
       .map(other => Step.excluded(subject, other, kind, line))
+  })
+}
+
+fn chains_as_first(
+  index: Index,
+  known: Facts,
+  subject: TermId,
+  first: RelationId,
+  middle: TermId,
+) -> List<Step> {
+  index.chains_by_first.get(first).flat_map(chain => {
+    known.links_from(middle)
+      .filter(target => target.relation == chain.second)
+      .map(target => Step.chained(subject, middle, target.term, chain))
+  })
+}
+
+fn chains_as_second(
+  index: Index,
+  known: Facts,
+  middle: TermId,
+  second: RelationId,
+  target: TermId,
+) -> List<Step> {
+  index.chains_by_second.get(second).flat_map(chain => {
+    known.links_to(middle)
+      .filter(source => source.relation == chain.first)
+      .map(source => Step.chained(source.term, middle, target, chain))
   })
 }

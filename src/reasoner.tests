@@ -64,6 +64,40 @@ test "ruling out the other kinds doesn't place a category in the last" {
   expect verdict(statements, "A") == "D"
 }
 
+test "a relation implies another in one direction only" {
+  statements = [
+    "r implies s",
+    "every A is r some C",
+    "every B is s some C",
+    "every s some C is D",
+    "every r some C is E",
+  ]
+  expect verdict(statements, "A") == "D E" and verdict(statements, "B") == "D"
+}
+
+test "a part of a part counts only if the relation is transitive" {
+  statements: List<Str> = [
+    "every A is r some B",
+    "every B is r some r some C",
+    "every r some C is D",
+  ]
+  expect verdict(statements, "A") == "" and verdict(statements + ["transitive r"], "A") == "D"
+}
+
+test "a chain is followed in its own order" {
+  statements = [
+    "r then s implies t",
+    "every A is r some s some C",
+    "every B is s some r some C",
+    "every t some C is D",
+  ]
+  expect verdict(statements, "A") == "D" and verdict(statements, "B") == ""
+}
+
+test "a category that contains its own kind still ends" {
+  expect verdict(["transitive r", "every A is r some A", "every r some r some A is B"], "A") == "B"
+}
+
 test "agrees with the model on random catalogs" {
   for seed in 0..1000 {
     catalog = model.random_catalog(seed)
