@@ -18,6 +18,12 @@ pub fn Facts.new() -> Facts { Facts {} }
 
 pub fn Facts.has(self, fact: Fact) -> Bool { @positions.has(fact) }
 
+pub fn Facts.step_for(self, fact: Fact) -> Step {
+  require @has(fact)
+
+  @steps[@positions[fact]]
+}
+
 // Returns all that the subject is known to fall under.
 pub fn Facts.kinds_of(self, subject: TermId) -> [TermId] { @kinds.get(subject) }
 
