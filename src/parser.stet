@@ -63,7 +63,7 @@ fn Parser.read_statement(edit self, edit line: Line) {
     _ = line.read_new_name(@relations, "relation")
   } else if line.eat(:keyword(:for_every)) {
     narrow = @read_description(edit line)
-    line.read(:keyword(:is_a), `"is"`)
+    if not line.eat_is() { fail line.expected(`"is"`) }
     @include(narrow, @read_description(edit line), line.number)
   } else if line.eat(:keyword(:exclusive)) {
     @read_excluded_kind(edit line)
@@ -83,7 +83,7 @@ fn Parser.read_statement(edit self, edit line: Line) {
 
 fn Parser.read_category(edit self, edit line: Line) {
   category = line.read_new_name(@categories, "category")
-  if line.eat(:keyword(:is_a)) {
+  if line.eat_is() {
     @include(category, @read_description(edit line), line.number)
   } else if line.eat(:keyword(:means)) {
     meaning = @read_description(edit line)
@@ -146,9 +146,7 @@ fn Parser.read_part(edit self, edit line: Line) -> TermId {
     return inner
   }
 
-  if line.rest.get(1)?.token != :keyword(:at_least_one) {
-    return line.read_name(@categories, "category").id
-  }
+  if not line.is_at_relation() { return line.read_name(@categories, "category").id }
 
   relation = @read_relation(edit line)
   line.read(:keyword(:at_least_one), `"some"`)
@@ -161,6 +159,11 @@ fn Line.eat(edit self, token: Token) -> Bool {
   @rest = @rest[1..]
   true
 }
+
+// A relation can be the verb itself, as in "every Kit contains some Lens".
+fn Line.eat_is(edit self) -> Bool { @eat(:keyword(:is_a)) or @is_at_relation() }
+
+fn Line.is_at_relation(self) -> Bool { @rest.get(1)?.token == :keyword(:at_least_one) }
 
 fn Line.read(edit self, token: Token, description: Str) {
   if not @eat(token) { fail @expected(description) }

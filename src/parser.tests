@@ -21,6 +21,11 @@ test "is states one direction, and means states both" {
     == ["1: A < B", "2: B < C and A", "2: C and A < B", "5: C < A"]
 }
 
+test "is may be left out before a relation" {
+  expect inclusions_in("{declared}category D r some A and B\nevery A and B r some C")
+    == ["5: D < r some A and B", "6: A and B < r some C"]
+}
+
 test "some takes the nearest part, and parentheses group" {
   stated = parse("{declared}every r some A and B is r some (A and B)")
   expect stated.inclusions.keys() is [only]
