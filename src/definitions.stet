@@ -57,7 +57,12 @@ pub fn Definitions.related_text(self, relation: RelationId, kind: TermId) -> Tex
   "{@relation_text(relation)} some {@part_text(kind)}"
 }
 
-fn Definitions.part_text(self, id: TermId) -> Text {
+// Returns the term with its verb, as in "is Bundle" or "contains some Lens".
+pub fn Definitions.predicate_text(self, id: TermId) -> Text {
+  if @term(@joined_parts(id)[0]) is :related(_, _) { @text(id) } else { "is {@text(id)}" }
+}
+
+pub fn Definitions.part_text(self, id: TermId) -> Text {
   if @term(id) is :both(_, _) { "({@text(id)})" } else { @text(id) }
 }
 
