@@ -3,17 +3,22 @@ import cli
 import io
 import system
 import ./definitions { Definitions }
+import ./explanation { Explainer }
 import ./parser
 import ./reasoner
 import ./report
+import ./terms { TermId }
 
 // Deduces which categories of listing fall under which others, from their definitions.
 type Command =
   // print the hierarchy, and the equivalent and impossible categories
   | classify(file: cli.FileOrDash)
+  // show why CATEGORY falls under BROADER, or else why it's placed as it is
+  | explain(file: cli.FileOrDash, category: Text, broader: Text?)
 
 Command is cli.Cli
 
+const not_derived: u8 = 1
 const bad_input: u8 = 2
 const lost_output: u8 = 3
 
@@ -34,7 +39,32 @@ fn run(command: Command) -> u8 {
       print(report.classification(reasoner.deduce(parse(file, read(file)))))
       0
     }
+    :explain(file, category, broader) => explain(file, category, broader)
   }
+}
+
+fn explain(file: cli.FileOrDash, category: Str, broader: Str?) -> u8 {
+  source = read(file)
+  stated = parse(file, source)
+  narrow = find(stated, category)
+  wanted = if broader is some(name) { find(stated, name) } else { none }
+  deduced = reasoner.deduce(stated)
+  explainer = Explainer { deduced, source: source.lines() }
+  broad = wanted else {
+    print(explainer.category(narrow))
+    return 0
+  }
+
+  answer = explainer.placement(narrow, broad)
+  print(answer.text)
+  if answer.is_derived { 0 } else { not_derived }
+}
+
+// No name has a quote in it, so one that's passed with the quotes that it's printed in is found
+// too.
+fn find(stated: Definitions, name: Str) -> TermId {
+  stated.find_category(name.trim_chars("\""))
+    else fail stop(bad_input, "the category {name} isn't declared")
 }
 
 fn read(file: cli.FileOrDash) -> Text {

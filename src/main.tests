@@ -40,6 +40,32 @@ test "classify reads a file or standard input" with scenarios {
   })
 }
 
+test "explain exits with 0 for a derivation, and with 1 if there's none" with scenarios {
+  with_tool(() => {
+    derivation = """
+      Zoom falls under Lens:
+        1. every Zoom is Lens  (by line 5)
+        Definitions used:
+          line 5: category Zoom is Lens
+
+      """
+    expect run_command("explain kits Zoom Lens") == CommandResult { stdout: derivation }
+    expect run_command("explain kits ｚｏｏｍ") == CommandResult { stdout: derivation }
+    expect run_command("explain kits Lens Zoom") == CommandResult {
+      exit_code: 1,
+      stdout: """
+        It doesn't follow from the definitions that Lens falls under Zoom.
+
+        That alone doesn't mean that no listing is both.
+
+        """,
+    }
+
+    expect run_command("explain kits {each("Prime", "Prime Lens", "Lens Prime")}")
+      == refusal("categories: the category Prime isn't declared")
+  })
+}
+
 test "a file with mistakes gets no answer, and each one is reported" with scenarios {
   with_tool(() => {
     write_file("typos", "category 本 is 書籍\n\ncategory 本\n")
