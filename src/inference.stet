@@ -85,3 +85,12 @@ pub spec fn is_allowed(stated: Definitions, step: Step) -> Bool {
     }
   }
 }
+
+// Whether each step is allowed, and has only premises that earlier steps conclude.
+pub spec fn is_derivation(stated: Definitions, steps: [Step]) -> Bool {
+  every at, step in steps {
+    is_allowed(stated, step) and every premise in step.premises() {
+      any earlier in 0..at { steps[earlier].conclusion() == premise }
+    }
+  }
+}
