@@ -55,10 +55,10 @@ test "an impossible category is traced to the kinds that clash" {
     Crate is impossible:
       1. every Crate contains some KitLens  (by line 13)
       2. every KitLens is Zoom and Bundle  (by line 12)
-      3. every KitLens is Zoom  (from 2)
-      4. every KitLens is Lens  (from 3 by line 7)
-      5. every KitLens is Bundle  (from 2)
-      6. nothing can be KitLens  (from 4, 5 by line 11)
+      3. every KitLens is Bundle  (from 2)
+      4. every KitLens is Zoom  (from 2)
+      5. every KitLens is Lens  (from 4 by line 7)
+      6. nothing can be KitLens  (from 3, 5 by line 11)
       7. nothing can be Crate  (from 1, 6)
     """)
 }

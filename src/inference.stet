@@ -79,7 +79,7 @@ pub spec fn is_allowed(stated: Definitions, step: Step) -> Bool {
     :chained(_, _, _, chain) => stated.chains.has(chain)
     :nothing(_, kind) => stated.terms.get(kind) == :nothing
     :excluded(_, first, second, line) => {
-      first != second
+      first < second
         and stated.exclusions.has(Exclusion { line, kind: first })
         and stated.exclusions.has(Exclusion { line, kind: second })
     }

@@ -4,6 +4,12 @@ pub type Multimap<K: Key + Plain, V: Equal + Plain> { lists: Map<K, List<V>> = M
 
 pub fn Multimap.new<K: Key + Plain, V: Equal + Plain>() -> Multimap<K, V> { Multimap {} }
 
+pub fn Multimap.of<K: Key + Plain, V: Equal + Plain>(pairs: [(K, V)]) -> Multimap<K, V> {
+  var map = Multimap<K, V>()
+  for (key, value) in pairs { map.add(key, value) }
+  map
+}
+
 pub fn Multimap.get(self, key: K) -> [V] {
   list = @lists.get(key) else return []
   list
@@ -17,7 +23,6 @@ pub fn Multimap.add(edit self, key: K, value: V) {
 }
 
 test "values are kept in order under their own key" {
-  var map = Multimap<Int, Int>()
-  for value in [3, 4, 1] { map.add(value % 2, value) }
+  map = Multimap.of([(1, 3), (0, 4), (1, 1)])
   expect map.get(1) == [3, 1] and map.get(0) == [4] and map.get(2).is_empty()
 }

@@ -10,7 +10,7 @@ pub type Term =
   | both(TermId, TermId)         // Bundle and Used
   | related(RelationId, TermId)  // contains some Lens
 
-pub type Terms { list: List<Term> = [], by_term: Map<Term, TermId> = Map() }
+pub type Terms { pub readonly list: List<Term> = [], by_term: Map<Term, TermId> = Map() }
   // The list and the map agree.
   claim every term, id in @by_term { @list.get(Int(id)) == term }
   claim every at, term in @list { @by_term.get(term) is some(id) and Int(id) == at }
