@@ -1,6 +1,7 @@
 // The facts that have been deduced, each with the first step that reached it.
 import ./multimap { Multimap }
-import ./inference { Fact, Step }
+import ./definitions { Definitions }
+import ./inference { Fact, Step, is_allowed }
 import ./terms { RelationId, TermId }
 
 // A link as it's seen from one of its ends.
@@ -13,6 +14,27 @@ pub type Facts {
   sources: Multimap<TermId, Neighbor> = Multimap(),
   targets: Multimap<TermId, Neighbor> = Multimap(),
 }
+  // The known facts are the conclusions of the steps.
+  claim every fact, at in @positions { at < @steps.size and @steps[at].conclusion() == fact }
+  claim every at, step in @steps { @positions.get(step.conclusion()) == at }
+  // The indexes hold just the known facts.
+  claim every subject: TermId {
+    every kind: TermId {
+      @kinds.get(subject).has(kind) == @positions.has(:under(subject, kind))
+    }
+  }
+  claim every target: TermId {
+    every source: Neighbor {
+      @sources.get(target).has(source)
+        == @positions.has(:link(source.term, source.relation, target))
+    }
+  }
+  claim every subject: TermId {
+    every target: Neighbor {
+      @targets.get(subject).has(target)
+        == @positions.has(:link(subject, target.relation, target.term))
+    }
+  }
 
 pub fn Facts.new() -> Facts { Facts {} }
 
@@ -21,18 +43,49 @@ pub fn Facts.has(self, fact: Fact) -> Bool { @positions.has(fact) }
 pub fn Facts.step_for(self, fact: Fact) -> Step {
   require @has(fact)
 
+  claim result.conclusion() == fact and @steps.has(result)
+
   @steps[@positions[fact]]
 }
 
 // Returns all that the subject is known to fall under.
-pub fn Facts.kinds_of(self, subject: TermId) -> [TermId] { @kinds.get(subject) }
+pub fn Facts.kinds_of(self, subject: TermId) -> [TermId] {
+  claim every kind: TermId { result.has(kind) == @has(:under(subject, kind)) }
 
-pub fn Facts.links_to(self, target: TermId) -> [Neighbor] { @sources.get(target) }
+  @kinds.get(subject)
+}
 
-pub fn Facts.links_from(self, subject: TermId) -> [Neighbor] { @targets.get(subject) }
+pub fn Facts.links_to(self, target: TermId) -> [Neighbor] {
+  claim every subject: TermId {
+    every relation: RelationId {
+      result.has(Neighbor { relation, term: subject }) == @has(:link(subject, relation, target))
+    }
+  }
+
+  claim every source in result { @has(:link(source.term, source.relation, target)) }
+
+  @sources.get(target)
+}
+
+pub fn Facts.links_from(self, subject: TermId) -> [Neighbor] {
+  claim every target: TermId {
+    every relation: RelationId {
+      result.has(Neighbor { relation, term: target }) == @has(:link(subject, relation, target))
+    }
+  }
+
+  claim every target in result { @has(:link(subject, target.relation, target.term)) }
+
+  @targets.get(subject)
+}
 
 // Records the step, unless its conclusion is already known.
 pub fn Facts.add(edit self, step: Step) {
+  claim @steps == if (old self).has(step.conclusion()) { old @steps } else { old @steps + [step] }
+  claim every fact: Fact {
+    @has(fact) == ((old self).has(fact) or fact == step.conclusion())
+  }
+
   fact = step.conclusion()
   if @has(fact) { return }
 
@@ -46,4 +99,12 @@ pub fn Facts.add(edit self, step: Step) {
     }
     :impossible(_) => {}
   }
+}
+
+// Whether the step could be taken now.
+pub spec fn is_ready(stated: Definitions, known: Facts, step: Step) -> Bool {
+  claim if result and step.premises().size > 0 { known.has(step.premises()[0]) }
+  claim if result and step.premises().size > 1 { known.has(step.premises()[1]) }
+
+  is_allowed(stated, step) and every premise in step.premises() { known.has(premise) }
 }

@@ -1,7 +1,7 @@
 // Finds the steps that a new fact makes possible, without searching all of the definitions.
-import ./definitions { Chain, Definitions, Exclusion, LineNumber }
-import ./facts { Facts }
-import ./inference { Fact, Step }
+import ./definitions { Chain, Definitions, Exclusion, Implication, Inclusion, LineNumber }
+import ./facts { Facts, is_ready }
+import ./inference { Fact, Step, is_allowed }
 import ./multimap { Multimap }
 import ./terms { RelationId, TermId }
 
@@ -17,8 +17,42 @@ pub type Matcher {
   chains_by_first: Multimap<RelationId, Chain>,
   chains_by_second: Multimap<RelationId, Chain>,
 }
+  // The indexes hold just what was stated.
+  claim every rule: Inclusion {
+    @broader.get(rule.narrow).has(rule.broad) == @stated.inclusions.has(rule)
+  }
+  claim every id: TermId {
+    if @stated.terms.get(id) is some(:both(left, right)) {
+      @rights.get(left).has(right) and @lefts.get(right).has(left)
+    }
+  }
+  claim every id: TermId {
+    if @stated.terms.get(id) is some(:related(relation, kind)) {
+      @relations.get(kind).has(relation)
+    }
+  }
+  claim every each: Exclusion {
+    @exclusive_lines.get(each.kind).has(each.line) == @stated.exclusions.has(each)
+  }
+  claim every each in @stated.exclusions { @exclusive_kinds.get(each.line).has(each.kind) }
+  claim every rule: Implication {
+    @broader_relations.get(rule.narrow).has(rule.broad) == @stated.implications.has(rule)
+  }
+  claim every first: RelationId {
+    every chain: Chain {
+      @chains_by_first.get(first).has(chain) == (chain.first == first and @stated.chains.has(chain))
+    }
+  }
+  claim every second: RelationId {
+    every chain: Chain {
+      @chains_by_second.get(second).has(chain)
+        == (chain.second == second and @stated.chains.has(chain))
+    }
+  }
 
 pub fn Matcher.new(stated: Definitions) -> Matcher {
+  claim identical(result.stated, stated)
+
   pairs = stated.terms.list.filter_map(term => if term is :both(left, right) {
     (left, right)
   } else {
@@ -47,38 +81,128 @@ pub fn Matcher.new(stated: Definitions) -> Matcher {
   }
 }
 
-// Returns the steps that have this fact as one premise, and a known fact as any other.
-pub fn Matcher.steps_from(self, known: Facts, fact: Fact) -> List<Step> {
-  match fact {
-    :under(subject, kind) => {
-      @broader.get(kind).map(broad => Step.stated(subject, kind, broad))
-        + @steps_from_form(subject, kind)
-        + @steps_to_anything(subject, kind)
-        + @joins_as_left(known, subject, kind)
-        + @joins_as_right(known, subject, kind)
-        + @folds_of_kind(known, subject, kind)
-        + @clashes(known, subject, kind)
-    }
-    :link(subject, relation, target) => {
-      @folds_of_link(known, subject, relation, target)
-        + @broader_relations.get(relation)
-          .map(broad => Step.implied(subject, relation, target, broad))
-        + @chains_as_first(known, subject, relation, target)
-        + @chains_as_second(known, subject, relation, target)
-        + if known.has(:impossible(target)) {
-          [Step.impossible_part(subject, relation, target)]
-        } else {
-          []
-        }
-    }
-    :impossible(target) => {
-      known.links_to(target)
-        .map(source => Step.impossible_part(source.term, source.relation, target))
-    }
+// Whether these steps could all be taken now, and include each such step that the fact is a premise
+// of.
+pub spec fn are_all_from(stated: Definitions, known: Facts, fact: Fact, steps: [Step]) -> Bool {
+  are_ready(stated, known, steps) and every step: Step {
+    if is_ready(stated, known, step) and step.premises().has(fact) { steps.has(step) }
   }
 }
 
+pub spec fn are_ready(stated: Definitions, known: Facts, steps: [Step]) -> Bool {
+  every step in steps { is_ready(stated, known, step) }
+}
+
+pub fn Matcher.steps_from(self, known: Facts, fact: Fact) -> List<Step> {
+  proved require known.has(fact)
+
+  claim are_all_from(@stated, known, fact, result)
+
+  match fact {
+    :under(subject, kind) => @steps_from_kind(known, subject, kind)
+    :link(subject, relation, target) => @steps_from_link(known, subject, relation, target)
+    :impossible(target) => @steps_from_impossible(known, target)
+  }
+}
+
+fn Matcher.steps_from_kind(self, known: Facts, subject: TermId, kind: TermId) -> List<Step> {
+  proved require known.has(:under(subject, kind))
+
+  claim are_all_from(@stated, known, :under(subject, kind), result)
+
+  steps = @stated_steps(subject, kind)
+    + @steps_from_form(subject, kind)
+    + @steps_to_anything(subject, kind)
+    + @joins_as_left(known, subject, kind)
+    + @joins_as_right(known, subject, kind)
+    + @folds_of_kind(known, subject, kind)
+    + @clashes(known, subject, kind)
+
+  prove every step: Step {
+    if is_ready(@stated, known, step) and step.premises().has(:under(subject, kind)) {
+      steps.has(step)
+    }
+  } by {
+    prove step.premises()[0] == :under(subject, kind)
+      or (step.premises().size > 1 and step.premises()[1] == :under(subject, kind))
+    cases step
+  }
+
+  steps
+}
+
+fn Matcher.steps_from_link(
+  self,
+  known: Facts,
+  subject: TermId,
+  relation: RelationId,
+  target: TermId,
+) -> List<Step> {
+  proved require known.has(:link(subject, relation, target))
+
+  claim are_all_from(@stated, known, :link(subject, relation, target), result)
+
+  steps = @implied_steps(subject, relation, target)
+    + @folds_of_link(known, subject, relation, target)
+    + @chains_as_first(known, subject, relation, target)
+    + @chains_as_second(known, subject, relation, target)
+    + if known.has(:impossible(target)) {
+      [Step.impossible_part(subject, relation, target)]
+    } else {
+      []
+    }
+
+  prove every step: Step {
+    if is_ready(@stated, known, step) and step.premises().has(:link(subject, relation, target)) {
+      steps.has(step)
+    }
+  } by {
+    prove step.premises()[0] == :link(subject, relation, target)
+      or (step.premises().size > 1 and step.premises()[1] == :link(subject, relation, target))
+    cases step
+  }
+
+  steps
+}
+
+fn Matcher.steps_from_impossible(self, known: Facts, target: TermId) -> List<Step> {
+  proved require known.has(:impossible(target))
+
+  claim are_all_from(@stated, known, :impossible(target), result)
+
+  known.links_to(target).map(source => Step.impossible_part(source.term, source.relation, target))
+}
+
+fn Matcher.stated_steps(self, subject: TermId, narrow: TermId) -> List<Step> {
+  claim every step: Step {
+    result.has(step)
+      == (step is :stated(..)
+        and step.premises()[0] == :under(subject, narrow)
+        and is_allowed(@stated, step))
+  }
+
+  @broader.get(narrow).map(broad => Step.stated(subject, narrow, broad))
+}
+
+fn Matcher.implied_steps(self, subject: TermId, narrow: RelationId, target: TermId) -> List<Step> {
+  claim every step: Step {
+    result.has(step)
+      == (step is :implied(..)
+        and step.premises()[0] == :link(subject, narrow, target)
+        and is_allowed(@stated, step))
+  }
+
+  @broader_relations.get(narrow).map(broad => Step.implied(subject, narrow, target, broad))
+}
+
 fn Matcher.steps_from_form(self, subject: TermId, kind: TermId) -> List<Step> {
+  claim every step: Step {
+    result.has(step)
+      == (step is :split(..) | :unfolded(..) | :nothing(..)
+        and step.premises()[0] == :under(subject, kind)
+        and is_allowed(@stated, step))
+  }
+
   match @stated.terms.get(kind) {
     some(:both(left, right)) => [:split(subject, kind, left), :split(subject, kind, right)]
     some(:related(relation, target)) => [:unfolded(subject, kind, relation, target)]
@@ -88,16 +212,45 @@ fn Matcher.steps_from_form(self, subject: TermId, kind: TermId) -> List<Step> {
 }
 
 fn Matcher.steps_to_anything(self, subject: TermId, kind: TermId) -> List<Step> {
+  claim every step: Step {
+    result.has(step)
+      == (step is :anything(..)
+        and step.premises()[0] == :under(subject, kind)
+        and is_allowed(@stated, step))
+  }
+
   if subject != kind { return [] }
   [:anything(subject, @stated.terms.id_of(:anything) else return [])]
 }
 
 fn Matcher.joins_as_left(self, known: Facts, subject: TermId, left: TermId) -> List<Step> {
+  proved require known.has(:under(subject, left))
+
+  claim are_ready(@stated, known, result)
+  claim every step: Step {
+    if step is :joined(..)
+        and step.premises()[0] == :under(subject, left)
+        and is_ready(@stated, known, step) {
+      result.has(step)
+    }
+  }
+
   shorter(@rights.get(left), known.kinds_of(subject))
     .filter_map(right => @join(known, subject, left, right))
 }
 
 fn Matcher.joins_as_right(self, known: Facts, subject: TermId, right: TermId) -> List<Step> {
+  proved require known.has(:under(subject, right))
+
+  claim are_ready(@stated, known, result)
+  claim every step: Step {
+    if step is :joined(..)
+        and step.premises()[1] == :under(subject, right)
+        and is_ready(@stated, known, step) {
+      result.has(step)
+    }
+  }
+
   shorter(@lefts.get(right), known.kinds_of(subject))
     .filter_map(left => @join(known, subject, left, right))
 }
@@ -115,6 +268,17 @@ fn shorter(a: [TermId], b: [TermId]) -> [TermId] {
 }
 
 fn Matcher.folds_of_kind(self, known: Facts, target: TermId, kind: TermId) -> List<Step> {
+  proved require known.has(:under(target, kind))
+
+  claim are_ready(@stated, known, result)
+  claim every step: Step {
+    if step is :folded(..)
+        and step.premises()[1] == :under(target, kind)
+        and is_ready(@stated, known, step) {
+      result.has(step)
+    }
+  }
+
   if @relations.get(kind).is_empty() { return [] }
   known.links_to(target).filter_map(source => @fold(source.term, source.relation, target, kind))
 }
@@ -126,6 +290,17 @@ fn Matcher.folds_of_link(
   relation: RelationId,
   target: TermId,
 ) -> List<Step> {
+  proved require known.has(:link(subject, relation, target))
+
+  claim are_ready(@stated, known, result)
+  claim every step: Step {
+    if step is :folded(..)
+        and step.premises()[0] == :link(subject, relation, target)
+        and is_ready(@stated, known, step) {
+      result.has(step)
+    }
+  }
+
   known.kinds_of(target).filter_map(kind => @fold(subject, relation, target, kind))
 }
 
@@ -140,7 +315,36 @@ fn Matcher.fold(
 }
 
 fn Matcher.clashes(self, known: Facts, subject: TermId, kind: TermId) -> List<Step> {
-  @exclusive_lines.get(kind).flat_map(line => @clashes_by_line(known, subject, kind, line))
+  proved require known.has(:under(subject, kind))
+
+  claim are_ready(@stated, known, result)
+  claim every step: Step {
+    if step is :excluded(..)
+        and step.premises().has(:under(subject, kind))
+        and is_ready(@stated, known, step) {
+      result.has(step)
+    }
+  }
+
+  lines = @exclusive_lines.get(kind)
+  var steps = List<Step>()
+  for at, line in lines {
+    invariant are_ready(@stated, known, steps)
+    invariant every first: TermId {
+      every second: TermId {
+        every done in lines[..at] {
+          if (kind == first or kind == second)
+              and is_ready(@stated, known, :excluded(subject, first, second, done)) {
+            steps.has(:excluded(subject, first, second, done))
+          }
+        }
+      }
+    }
+
+    steps.append(@clashes_by_line(known, subject, kind, line))
+  }
+
+  steps
 }
 
 fn Matcher.clashes_by_line(
@@ -150,10 +354,23 @@ fn Matcher.clashes_by_line(
   kind: TermId,
   line: LineNumber,
 ) -> List<Step> {
-  shorter(@exclusive_kinds.get(line), known.kinds_of(subject))
-    .filter(other => other != kind and @stated.exclusions.has(Exclusion { line, kind: other }))
-    .filter(other => known.has(:under(subject, other)))
-    .map(other => Step.excluded(subject, min(kind, other), max(kind, other), line))
+  proved require known.has(:under(subject, kind)), @stated.exclusions.has(Exclusion { line, kind })
+
+  claim are_ready(@stated, known, result)
+  claim every first: TermId {
+    every second: TermId {
+      if (kind == first or kind == second)
+          and is_ready(@stated, known, :excluded(subject, first, second, line)) {
+        result.has(:excluded(subject, first, second, line))
+      }
+    }
+  }
+
+  shorter(@exclusive_kinds.get(line), known.kinds_of(subject)).filter_map(other => {
+    is_excluded = other != kind and @stated.exclusions.has(Exclusion { line, kind: other })
+    if not (is_excluded and known.has(:under(subject, other))) { return none }
+    Step.excluded(subject, min(kind, other), max(kind, other), line)
+  })
 }
 
 fn Matcher.chains_as_first(
@@ -163,13 +380,55 @@ fn Matcher.chains_as_first(
   first: RelationId,
   middle: TermId,
 ) -> List<Step> {
-  @chains_by_first.get(first).flat_map(chain => chain_ends(known, subject, middle, chain))
+  proved require known.has(:link(subject, first, middle))
+
+  claim are_ready(@stated, known, result)
+  claim every step: Step {
+    if step is :chained(..)
+        and step.premises()[0] == :link(subject, first, middle)
+        and is_ready(@stated, known, step) {
+      result.has(step)
+    }
+  }
+
+  chains = @chains_by_first.get(first)
+  var steps = List<Step>()
+  for at, chain in chains {
+    invariant are_ready(@stated, known, steps)
+    invariant every done in chains[..at] {
+      every target: TermId {
+        if known.has(:link(middle, done.second, target)) {
+          steps.has(:chained(subject, middle, target, done))
+        }
+      }
+    }
+
+    steps.append(@chain_ends(known, subject, middle, chain))
+  }
+
+  steps
 }
 
-fn chain_ends(known: Facts, subject: TermId, middle: TermId, chain: Chain) -> List<Step> {
-  known.links_from(middle)
-    .filter(target => target.relation == chain.second)
-    .map(target => Step.chained(subject, middle, target.term, chain))
+fn Matcher.chain_ends(
+  self,
+  known: Facts,
+  subject: TermId,
+  middle: TermId,
+  chain: Chain,
+) -> List<Step> {
+  proved require known.has(:link(subject, chain.first, middle)), @stated.chains.has(chain)
+
+  claim are_ready(@stated, known, result)
+  claim every target: TermId {
+    if known.has(:link(middle, chain.second, target)) {
+      result.has(:chained(subject, middle, target, chain))
+    }
+  }
+
+  known.links_from(middle).filter_map(target => {
+    if target.relation != chain.second { return none }
+    Step.chained(subject, middle, target.term, chain)
+  })
 }
 
 fn Matcher.chains_as_second(
@@ -179,11 +438,53 @@ fn Matcher.chains_as_second(
   second: RelationId,
   target: TermId,
 ) -> List<Step> {
-  @chains_by_second.get(second).flat_map(chain => chain_starts(known, middle, target, chain))
+  proved require known.has(:link(middle, second, target))
+
+  claim are_ready(@stated, known, result)
+  claim every step: Step {
+    if step is :chained(..)
+        and step.premises()[1] == :link(middle, second, target)
+        and is_ready(@stated, known, step) {
+      result.has(step)
+    }
+  }
+
+  chains = @chains_by_second.get(second)
+  var steps = List<Step>()
+  for at, chain in chains {
+    invariant are_ready(@stated, known, steps)
+    invariant every done in chains[..at] {
+      every subject: TermId {
+        if known.has(:link(subject, done.first, middle)) {
+          steps.has(:chained(subject, middle, target, done))
+        }
+      }
+    }
+
+    steps.append(@chain_starts(known, middle, target, chain))
+  }
+
+  steps
 }
 
-fn chain_starts(known: Facts, middle: TermId, target: TermId, chain: Chain) -> List<Step> {
-  known.links_to(middle)
-    .filter(source => source.relation == chain.first)
-    .map(source => Step.chained(source.term, middle, target, chain))
+fn Matcher.chain_starts(
+  self,
+  known: Facts,
+  middle: TermId,
+  target: TermId,
+  chain: Chain,
+) -> List<Step> {
+  proved require known.has(:link(middle, chain.second, target)), @stated.chains.has(chain)
+
+  claim are_ready(@stated, known, result)
+  claim every subject: TermId {
+    if known.has(:link(subject, chain.first, middle)) {
+      result.has(:chained(subject, middle, target, chain))
+    }
+  }
+
+  known.links_to(middle).filter_map(source => {
+    if source.relation != chain.first { return none }
+    Step.chained(source.term, middle, target, chain)
+  })
 }

@@ -2,9 +2,17 @@
 
 pub type Multimap<K: Key + Plain, V: Equal + Plain> { lists: Map<K, List<V>> = Map() }
 
-pub fn Multimap.new<K: Key + Plain, V: Equal + Plain>() -> Multimap<K, V> { Multimap {} }
+pub fn Multimap.new<K: Key + Plain, V: Equal + Plain>() -> Multimap<K, V> {
+  claim every key: K { result.get(key).is_empty() }
+
+  Multimap {}
+}
 
 pub fn Multimap.of<K: Key + Plain, V: Equal + Plain>(pairs: [(K, V)]) -> Multimap<K, V> {
+  claim every key: K {
+    every value: V { result.get(key).has(value) == pairs.has((key, value)) }
+  }
+
   var map = Multimap<K, V>()
   for (key, value) in pairs { map.add(key, value) }
   map

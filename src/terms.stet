@@ -33,7 +33,11 @@ pub fn Terms.ids(self) -> List<TermId> { List.filled_by(@list.size, at => TermId
 
 pub fn Terms.get(self, id: TermId) -> read Term? { @list.get(Int(id)) }
 
-pub fn Terms.id_of(self, term: Term) -> TermId? { @by_term.get(term) }
+pub fn Terms.id_of(self, term: Term) -> TermId? {
+  claim every id: TermId { (result == id) == (@get(id) == term) }
+
+  @by_term.get(term)
+}
 
 // Returns the term's id, and gives it one if it's new.
 pub fn Terms.add(edit self, term: Term) -> TermId {
