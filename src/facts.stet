@@ -1,7 +1,7 @@
 // The facts that have been deduced, each with the first step that reached it.
 import ./multimap { Multimap }
 import ./definitions { Definitions }
-import ./inference { Fact, Step, is_allowed }
+import ./inference { Fact, Step, is_allowed, is_concluded }
 import ./terms { RelationId, TermId }
 
 // A link as it's seen from one of its ends.
@@ -36,9 +36,17 @@ pub type Facts {
     }
   }
 
-pub fn Facts.new() -> Facts { Facts {} }
+pub fn Facts.new() -> Facts {
+  claim result.steps.is_empty()
 
-pub fn Facts.has(self, fact: Fact) -> Bool { @positions.has(fact) }
+  Facts {}
+}
+
+pub fn Facts.has(self, fact: Fact) -> Bool {
+  claim result == is_concluded(@steps, @steps.size, fact)
+
+  @positions.has(fact)
+}
 
 pub fn Facts.step_for(self, fact: Fact) -> Step {
   require @has(fact)
@@ -107,4 +115,23 @@ pub spec fn is_ready(stated: Definitions, known: Facts, step: Step) -> Bool {
   claim if result and step.premises().size > 1 { known.has(step.premises()[1]) }
 
   is_allowed(stated, step) and every premise in step.premises() { known.has(premise) }
+}
+
+// Whether nothing new follows. A subject is only taken up if it's needed, so `itself` doesn't
+// count.
+pub spec fn is_closed(stated: Definitions, known: Facts) -> Bool {
+  every step: Step {
+    if step is not :itself(_) and is_ready(stated, known, step) { known.has(step.conclusion()) }
+  }
+}
+
+// Whether every category has been taken up, and so has whatever comes after a "some".
+pub spec fn has_subjects(stated: Definitions, known: Facts) -> Bool {
+  every id: TermId {
+    match stated.terms.get(id) {
+      some(:category(_)) => known.has(:under(id, id))
+      some(:related(_, kind)) => known.has(:under(kind, kind))
+      else => true
+    }
+  }
 }

@@ -89,8 +89,19 @@ pub spec fn is_allowed(stated: Definitions, step: Step) -> Bool {
 // Whether each step is allowed, and has only premises that earlier steps conclude.
 pub spec fn is_derivation(stated: Definitions, steps: [Step]) -> Bool {
   every at, step in steps {
-    is_allowed(stated, step) and every premise in step.premises() {
-      any earlier in 0..at { steps[earlier].conclusion() == premise }
-    }
+    is_allowed(stated, step)
+      and every premise in step.premises() { is_concluded(steps, at, premise) }
   }
+}
+
+// Whether one of the first `count` steps concludes the fact.
+pub spec fn is_concluded(steps: [Step], count: Int, fact: Fact) -> Bool {
+  any at, step in steps { at < count and step.conclusion() == fact }
+}
+
+pub proof fn derivation_grows(stated: Definitions, steps: [Step], next: Step) {
+  require is_derivation(stated, steps), is_allowed(stated, next)
+  require every premise in next.premises() { is_concluded(steps, steps.size, premise) }
+
+  claim is_derivation(stated, steps + [next])
 }

@@ -29,7 +29,11 @@ pub fn Terms.new() -> Terms { Terms {} }
 
 pub fn Terms.count(self) -> Size { @list.size }
 
-pub fn Terms.ids(self) -> List<TermId> { List.filled_by(@list.size, at => TermId(u32(at))) }
+pub fn Terms.ids(self) -> List<TermId> {
+  claim every id: TermId { result.has(id) == (@get(id) is not none) }
+
+  List.filled_by(@list.size, at => TermId(u32(at)))
+}
 
 pub fn Terms.get(self, id: TermId) -> read Term? { @list.get(Int(id)) }
 

@@ -1,0 +1,123 @@
+// Applies the rules to the definitions until nothing new follows.
+import ./definitions { Definitions }
+import ./facts { Facts, has_subjects, is_closed }
+import ./inference { Fact, Step, derivation_grows, is_allowed, is_concluded, is_derivation }
+import ./matcher { Matcher, are_ready }
+import ./terms { TermId }
+
+pub fn saturate(stated: Definitions) -> Facts {
+  // Every fact traces back to the definitions.
+  claim is_derivation(stated, result.steps)
+  claim has_subjects(stated, result) and is_closed(stated, result)
+
+  matcher = Matcher.new(stated)
+  waiting = subjects(stated)
+  var known = Facts.new()
+
+  // Finishing one subject before the next keeps its facts close together in memory.
+  for at, subject in waiting {
+    invariant is_derivation(stated, known.steps) and is_done(stated, known, known.steps.size)
+    invariant every earlier in waiting[..at] { known.has(:under(earlier, earlier)) }
+
+    take_up(matcher, edit known, subject)
+  }
+
+  known
+}
+
+fn subjects(stated: Definitions) -> List<TermId> {
+  claim every id: TermId {
+    match stated.terms.get(id) {
+      some(:category(_)) => result.has(id)
+      some(:related(_, kind)) => result.has(kind)
+      else => true
+    }
+  }
+
+  stated.terms.ids().filter_map(id => match stated.terms.get(id) {
+    some(:category(_)) => id
+    some(:related(_, kind)) => kind
+    else => none
+  })
+}
+
+// The steps are also the queue: the first `done` have had their consequences drawn.
+fn take_up(matcher: Matcher, edit known: Facts, subject: TermId) {
+  proved require is_derivation(matcher.stated, known.steps)
+  proved require is_done(matcher.stated, known, known.steps.size)
+
+  claim is_derivation(matcher.stated, known.steps)
+  claim is_done(matcher.stated, known, known.steps.size)
+  claim keeps_facts(old known, known) and known.has(:under(subject, subject))
+
+  var done = known.steps.size
+  record(matcher.stated, edit known, [:itself(subject)])
+  while done < known.steps.size {
+    invariant 0 <= done <= known.steps.size
+    invariant is_derivation(matcher.stated, known.steps) and is_done(matcher.stated, known, done)
+    invariant keeps_facts(old known, known) and known.has(:under(subject, subject))
+
+    draw_consequences(matcher, edit known, done)
+    done += 1
+  }
+}
+
+fn draw_consequences(matcher: Matcher, edit known: Facts, done: Size) {
+  proved require done < known.steps.size
+  proved require is_derivation(matcher.stated, known.steps) and is_done(matcher.stated, known, done)
+
+  claim is_derivation(matcher.stated, known.steps) and is_done(matcher.stated, known, done + 1)
+  claim keeps_facts(old known, known) and done < known.steps.size
+
+  fact = known.steps[done].conclusion()
+  next = matcher.steps_from(known, fact)
+  spec before = known
+  record(matcher.stated, edit known, next)
+
+  // A step whose premises are all done now either was due before, or has this fact as a premise.
+  prove every step: Step {
+    if is_due(matcher.stated, known.steps, done + 1, step) { known.has(step.conclusion()) }
+  } by {
+    prove every premise in step.premises() { is_concluded(before.steps, done + 1, premise) }
+    prove every premise in step.premises() { before.has(premise) }
+    prove if step.premises().has(fact) { next.has(step) }
+    prove if not step.premises().has(fact) { is_due(matcher.stated, before.steps, done, step) }
+  }
+}
+
+fn record(stated: Definitions, edit known: Facts, steps: [Step]) {
+  proved require is_derivation(stated, known.steps) and are_ready(stated, known, steps)
+
+  claim is_derivation(stated, known.steps)
+  claim (old known).steps.is_prefix_of(known.steps) and keeps_facts(old known, known)
+  claim every step in steps { known.has(step.conclusion()) }
+
+  for at, step in steps {
+    invariant is_derivation(stated, known.steps)
+    invariant (old known).steps.is_prefix_of(known.steps) and keeps_facts(old known, known)
+    invariant every earlier in steps[..at] { known.has(earlier.conclusion()) }
+
+    prove every premise in step.premises() { known.has(premise) }
+    proof derivation_grows(stated, known.steps, step)
+    known.add(step)
+  }
+}
+
+spec fn keeps_facts(before: Facts, after: Facts) -> Bool {
+  every fact: Fact {
+    if before.has(fact) { after.has(fact) }
+  }
+}
+
+// Whether all that follows in one step from the first `count` facts is known.
+spec fn is_done(stated: Definitions, known: Facts, count: Int) -> Bool {
+  every step: Step {
+    if is_due(stated, known.steps, count, step) { known.has(step.conclusion()) }
+  }
+}
+
+spec fn is_due(stated: Definitions, steps: [Step], count: Int, step: Step) -> Bool {
+  step is not :itself(_)
+    and is_allowed(stated, step)
+    and every premise in step.premises() { is_concluded(steps, count, premise) }
+}
