@@ -6,6 +6,8 @@ import ./terms { TermId }
 pub type Placement = impossible | placed(equivalents: List<TermId>, parents: List<TermId>)
 
 pub fn place(deduced: Deductions, category: TermId) -> Placement {
+  require deduced.stated.is_category(category)
+
   if deduced.is_impossible(category) { return :impossible }
 
   broader = deduced.categories_over(category)
