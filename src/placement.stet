@@ -1,4 +1,6 @@
 // Works out where a category belongs in the hierarchy.
+import ./definitions { Definitions, Exclusion }
+import ./meaning { follows }
 import ./reasoner { Deductions }
 import ./terms { TermId }
 
@@ -8,22 +10,137 @@ pub type Placement = impossible | placed(equivalents: List<TermId>, parents: Lis
 pub fn place(deduced: Deductions, category: TermId) -> Placement {
   require deduced.stated.is_category(category)
 
+  spec stated = deduced.stated
+  claim (result is :impossible) == follows(stated, :impossible(category))
+
+  // A category that falls under two kinds that exclude each other is always marked impossible.
+  claim every first in stated.exclusions {
+    every second in stated.exclusions {
+      if first.line == second.line
+          and first.kind != second.kind
+          and is_under(stated, category, first.kind)
+          and is_under(stated, category, second.kind) {
+        result is :impossible
+      }
+    }
+  } by {
+    clash_is_impossible(stated, category, first, second)
+  }
+
+  claim if result is :placed(equivalents, _) {
+    every other: TermId {
+      equivalents.has(other)
+        == (stated.is_category(other)
+          and is_under(stated, category, other)
+          and is_under(stated, other, category))
+    }
+  }
+
+  // Every parent is direct, and none is listed twice, even by another name.
+  claim if result is :placed(_, parents) {
+    are_unrelated(stated, parents) and every parent in parents {
+      is_ancestor(stated, category, parent) and every between: TermId {
+        not (is_ancestor(stated, category, between) and is_ancestor(stated, between, parent))
+      }
+    }
+  }
+
+  // No placement is lost: each broader category is at or above some parent.
+  claim if result is :placed(_, parents) {
+    every other: TermId {
+      if is_ancestor(stated, category, other) {
+        any parent in parents { is_under(stated, parent, other) }
+      }
+    }
+  }
+
   if deduced.is_impossible(category) { return :impossible }
 
   broader = deduced.categories_over(category)
   equivalents = broader.filter(other => deduced.falls_under(other, category))
   ancestors = broader.filter(other => not deduced.falls_under(other, category))
-  :placed(equivalents, narrowest(deduced, ancestors))
+  prove every other: TermId { ancestors.has(other) == is_ancestor(stated, category, other) }
+  parents = narrowest(deduced, ancestors)
+  proof narrowest_are_direct(stated, category, ancestors, parents)
+  :placed(equivalents, parents)
 }
 
 // Leaves out each category that's implied by one that's kept.
 fn narrowest(deduced: Deductions, categories: [TermId]) -> List<TermId> {
+  spec stated = deduced.stated
+  proved require every category in categories { stated.is_category(category) }
+
+  claim are_unrelated(stated, result) and every category in result { categories.has(category) }
+  claim every category in categories {
+    any other in result { is_under(stated, other, category) }
+  }
+
   var kept = List<TermId>()
-  for candidate in categories {
+  for at, candidate in categories {
+    invariant are_unrelated(stated, kept) and every category in kept { categories.has(category) }
+    invariant every category in categories[..at] {
+      any other in kept { is_under(stated, other, category) }
+    }
+
     if kept.any(other => deduced.falls_under(other, candidate)) { continue }
     kept.retain(other => not deduced.falls_under(candidate, other))
     kept.push(candidate)
   }
 
   kept
+}
+
+pub spec fn is_under(stated: Definitions, narrow: TermId, broad: TermId) -> Bool {
+  opaque
+  follows(stated, :under(narrow, broad))
+}
+
+// Whether `broad` is a category that's strictly broader.
+pub spec fn is_ancestor(stated: Definitions, narrow: TermId, broad: TermId) -> Bool {
+  stated.is_category(broad)
+    and is_under(stated, narrow, broad)
+    and not is_under(stated, broad, narrow)
+}
+
+pub spec fn are_unrelated(stated: Definitions, categories: [TermId]) -> Bool {
+  every i, narrow in categories {
+    every j, broad in categories { i == j or not is_under(stated, narrow, broad) }
+  }
+}
+
+proof fn under_is_transitive(stated: Definitions, a: TermId, b: TermId, c: TermId) {
+  about is_under(stated, a, b), is_under(stated, b, c)
+  claim if is_under(stated, a, b) and is_under(stated, b, c) { is_under(stated, a, c) }
+}
+
+proof fn narrowest_are_direct(
+  stated: Definitions,
+  category: TermId,
+  ancestors: [TermId],
+  parents: [TermId],
+) {
+  require every other: TermId { ancestors.has(other) == is_ancestor(stated, category, other) }
+  require are_unrelated(stated, parents)
+  require every other in ancestors {
+    any parent in parents { is_under(stated, parent, other) }
+  }
+
+  claim every parent in parents {
+    every between: TermId {
+      not (is_ancestor(stated, category, between) and is_ancestor(stated, between, parent))
+    }
+  }
+}
+
+proof fn clash_is_impossible(
+  stated: Definitions,
+  category: TermId,
+  first: Exclusion,
+  second: Exclusion,
+) {
+  require stated.exclusions.has(first), stated.exclusions.has(second)
+  require first.line == second.line, first.kind != second.kind
+  require is_under(stated, category, first.kind), is_under(stated, category, second.kind)
+
+  claim follows(stated, :impossible(category))
 }
