@@ -46,7 +46,8 @@ pub fn name_key(name: Str) -> Text {
 
 // Returns the name as it has to be written in a file, which is in quotes unless it's a plain word.
 pub fn written(name: Str) -> Text {
-  if name.chars.all(is_in_word) and keyword_for(name) is none { name } else { "\"{name}\"" }
+  is_word = name.chars.all(is_in_word) and name.chars.first() is some(c) and not starts_comment(c)
+  if is_word and keyword_for(name) is none { name } else { "\"{name}\"" }
 }
 
 fn keyword_for(word: Str) -> Keyword? { Keyword.all.first_where(keyword => keyword.text == word) }
@@ -63,9 +64,9 @@ fn punctuation(c: Char) -> Token? {
 
 fn starts_comment(c: Char) -> Bool { c is '#' | '＃' }
 
+// A # inside a word is part of it. Otherwise "category C# is Book" would quietly lose its meaning.
 fn is_in_word(c: Char) -> Bool {
-  not (c.is_space() or c == '"' or starts_comment(c) or c.is_unsafe_to_print())
-    and punctuation(c) is none
+  not (c.is_space() or c == '"' or c.is_unsafe_to_print()) and punctuation(c) is none
 }
 
 pub fn split(line: Str) -> List<Located> {

@@ -19,6 +19,11 @@ test "full-width spaces and punctuation are read like the ASCII ones" {
   expect split("新品、\u{3000}\"中 古\" 本").map(found => found.column) == [1, 3, 5, 11]
 }
 
+test "a # inside a word doesn't start a comment" {
+  expect tokens_of("C# is Book #1") == [:name("C#"), :keyword(:is_a), :name("Book")]
+  expect written("C#") == "C#" and written("#1") == `"#1"`
+}
+
 test "quotes make a name of anything" {
   expect tokens_of(`"and" "Toys, games (#1)"`) == [:name("and"), :name("Toys, games (#1)")]
   expect written("and") == `"and"` and written("a b") == `"a b"` and written("カメラ") == "カメラ"
