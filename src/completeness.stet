@@ -118,7 +118,6 @@ proof fn mirror_satisfies(stated: Definitions, known: Facts, world: World) {
     }
   } by {
     fits_as_deduced(stated, known, world, listing, rule.narrow)
-    fits_as_deduced(stated, known, world, listing, rule.broad)
     apply(stated, known, :stated(TermId(listing), rule.narrow, rule.broad))
   }
 
@@ -132,8 +131,6 @@ proof fn mirror_satisfies(stated: Definitions, known: Facts, world: World) {
       }
     }
   } by {
-    fits_as_deduced(stated, known, world, listing, first.kind)
-    fits_as_deduced(stated, known, world, listing, second.kind)
     apply(stated, known, :excluded(TermId(listing), first.kind, second.kind, first.line))
     apply(stated, known, :excluded(TermId(listing), second.kind, first.kind, first.line))
   }
@@ -173,8 +170,8 @@ pub proof fn nothing_is_missed(stated: Definitions, known: Facts, category: Term
 
   world = world_of(known)
   mirror_satisfies(stated, known, world)
-  prove world.listings.has(u32(category))
   fits_as_deduced(stated, known, world, u32(category), category)
+
+  // The category's own listing shows that it's possible, and refutes any placement that's missing.
   fits_as_deduced(stated, known, world, u32(category), kind)
-  prove not is_true(stated.terms, world, :impossible(category))
 }

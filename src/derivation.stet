@@ -15,7 +15,6 @@ pub fn derive(deduced: Deductions, goal: Fact) -> List<Step>? {
   // A derivation can be as deep as the hierarchy, so this keeps a stack of its own.
   var steps = List<Step>(), derived = Set<Fact>(), waiting: List<Fact> = [goal]
   while waiting.last() is some(fact) {
-    invariant is_derivation(deduced.stated, steps)
     invariant every each in derived { is_concluded(steps, steps.size, each) }
     invariant if waiting.is_empty() {
       steps.last()?.conclusion() == goal

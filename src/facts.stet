@@ -111,6 +111,7 @@ pub fn Facts.add(edit self, step: Step) {
 
 // Whether the step could be taken now.
 pub spec fn is_ready(stated: Definitions, known: Facts, step: Step) -> Bool {
+  // These name each premise, so that other proofs needn't search for them.
   claim if result and step.premises().size > 0 { known.has(step.premises()[0]) }
   claim if result and step.premises().size > 1 { known.has(step.premises()[1]) }
 

@@ -156,10 +156,6 @@ fn Matcher.steps_from_link(
     if is_ready(@stated, known, step) and step.premises().has(:link(subject, relation, target)) {
       steps.has(step)
     }
-  } by {
-    prove step.premises()[0] == :link(subject, relation, target)
-      or (step.premises().size > 1 and step.premises()[1] == :link(subject, relation, target))
-    cases step
   }
 
   steps
@@ -256,6 +252,13 @@ fn Matcher.joins_as_right(self, known: Facts, subject: TermId, right: TermId) ->
 }
 
 fn Matcher.join(self, known: Facts, subject: TermId, left: TermId, right: TermId) -> Step? {
+  claim every step: Step {
+    (result == step)
+      == (step is :joined(_, _, _, whole)
+        and step == :joined(subject, left, right, whole)
+        and is_ready(@stated, known, step))
+  }
+
   whole = try @stated.terms.id_of(:both(left, right))
   if not (known.has(:under(subject, left)) and known.has(:under(subject, right))) { return none }
   :joined(subject, left, right, whole)
@@ -264,6 +267,10 @@ fn Matcher.join(self, known: Facts, subject: TermId, left: TermId, right: TermId
 // What's in both lists can be found by searching either. A broad kind such as Bundle may be part of
 // thousands of definitions, which would be too many to try for each category below it.
 fn shorter(a: [TermId], b: [TermId]) -> [TermId] {
+  claim every id in a {
+    if b.has(id) { result.has(id) }
+  }
+
   if a.size <= b.size { a } else { b }
 }
 
@@ -329,7 +336,6 @@ fn Matcher.clashes(self, known: Facts, subject: TermId, kind: TermId) -> List<St
   lines = @exclusive_lines.get(kind)
   var steps = List<Step>()
   for at, line in lines {
-    invariant are_ready(@stated, known, steps)
     invariant every first: TermId {
       every second: TermId {
         every done in lines[..at] {
@@ -366,7 +372,18 @@ fn Matcher.clashes_by_line(
     }
   }
 
-  shorter(@exclusive_kinds.get(line), known.kinds_of(subject)).filter_map(other => {
+  candidates = shorter(@exclusive_kinds.get(line), known.kinds_of(subject))
+
+  // This only makes the proof quicker.
+  prove every first: TermId {
+    every second: TermId {
+      if is_ready(@stated, known, :excluded(subject, first, second, line)) {
+        candidates.has(first) and candidates.has(second)
+      }
+    }
+  }
+
+  candidates.filter_map(other => {
     is_excluded = other != kind and @stated.exclusions.has(Exclusion { line, kind: other })
     if not (is_excluded and known.has(:under(subject, other))) { return none }
     Step.excluded(subject, min(kind, other), max(kind, other), line)

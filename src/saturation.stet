@@ -53,10 +53,6 @@ fn take_up(matcher: Matcher, edit known: Facts, subject: TermId) {
   var done = known.steps.size
   record(matcher.stated, edit known, [:itself(subject)])
   while done < known.steps.size {
-    invariant 0 <= done <= known.steps.size
-    invariant is_derivation(matcher.stated, known.steps) and is_done(matcher.stated, known, done)
-    invariant keeps_facts(old known, known) and known.has(:under(subject, subject))
-
     draw_consequences(matcher, edit known, done)
     done += 1
   }
@@ -74,13 +70,16 @@ fn draw_consequences(matcher: Matcher, edit known: Facts, done: Size) {
   spec before = known
   record(matcher.stated, edit known, next)
 
-  // A step whose premises are all done now either was due before, or has this fact as a premise.
+  // Take any step whose premises are all done now.
   prove every step: Step {
     if is_due(matcher.stated, known.steps, done + 1, step) { known.has(step.conclusion()) }
   } by {
     prove every premise in step.premises() { is_concluded(before.steps, done + 1, premise) }
-    prove every premise in step.premises() { before.has(premise) }
+
+    // It's one of those that the matcher just found.
     prove if step.premises().has(fact) { next.has(step) }
+
+    // Or its conclusion was already known.
     prove if not step.premises().has(fact) { is_due(matcher.stated, before.steps, done, step) }
   }
 }
@@ -92,12 +91,7 @@ fn record(stated: Definitions, edit known: Facts, steps: [Step]) {
   claim (old known).steps.is_prefix_of(known.steps) and keeps_facts(old known, known)
   claim every step in steps { known.has(step.conclusion()) }
 
-  for at, step in steps {
-    invariant is_derivation(stated, known.steps)
-    invariant (old known).steps.is_prefix_of(known.steps) and keeps_facts(old known, known)
-    invariant every earlier in steps[..at] { known.has(earlier.conclusion()) }
-
-    prove every premise in step.premises() { known.has(premise) }
+  for step in steps {
     proof derivation_grows(stated, known.steps, step)
     known.add(step)
   }

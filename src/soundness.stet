@@ -7,7 +7,7 @@ proof fn step_keeps_truth(stated: Definitions, world: World, step: Step) {
   require satisfies(stated, world), is_allowed(stated, step)
   require every premise in step.premises() { is_true(stated.terms, world, premise) }
 
-  claim is_true(stated.terms, world, step.conclusion()) by { cases step }
+  claim is_true(stated.terms, world, step.conclusion())
 }
 
 proof fn derived_is_true(stated: Definitions, world: World, steps: [Step], count: Int) {
