@@ -6,7 +6,7 @@ SPEC.md is a brief, so these were decided here. The owner may want them otherwis
 - **What can a definition say?** It can join kinds with "and", and ask for a part with "some".
   There is no "not", "or", "only" or counting. With those, applying rules until nothing new follows
   would miss placements.
-- **Is a kit that contains an impossible part impossible too?** Yes, since nothing could be that part.
+- **Is a kit that contains an impossible part impossible too?** Yes, since there's no such part.
 - **Does an impossible category appear in the hierarchy?** No. In logic it falls under every
   category, so it's listed apart.
 - **Is finding an impossible category a failure of the command?** No. It's part of the report, and
@@ -21,3 +21,18 @@ SPEC.md is a brief, so these were decided here. The owner may want them otherwis
 5. A category that falls under two kinds that exclude each other is always marked impossible.
 6. Two categories are reported as equivalent exactly when each falls under the other, and something
    could belong to them.
+
+## Other rules
+- Names that differ only in case, in width (ｶﾒﾗ and カメラ) or in invisible characters are the same
+  name. It's printed as it was declared. A category and a relation may share a name.
+- Full-width spaces, parentheses, commas (、 too) and ＃ are read like the ASCII ones.
+- A `#` inside a word is part of the name, as in C#.
+- A file with any mistake gets no answer. The first mistake on each line is reported.
+- An `exclusive` line that lists a description twice is a mistake.
+- A description can nest 1,000 levels deep. A deeper one is a mistake.
+- The report follows the order of declaration. Equivalent categories share one place in the tree,
+  and go by the first one's name wherever they're mentioned again in it.
+- A category with several parents appears under each, and its children are shown the first time.
+- Impossible categories aren't reported as equivalent to each other.
+- `explain` gives one derivation, which may not be the shortest. It always says so if the category
+  that it's asked about is impossible.
