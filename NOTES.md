@@ -29,7 +29,8 @@ SPEC.md is a brief, so these were decided here. The owner may want them otherwis
 - A `#` inside a word is part of the name, as in C#.
 - A file with any mistake gets no answer. The first mistake on each line is reported.
 - An `exclusive` line that lists a description twice is a mistake.
-- A description can nest 1,000 levels deep. A deeper one is a mistake.
+- A description can nest 1,000 levels deep, where each `some` and each pair of parentheses is one
+  level. A deeper one is a mistake.
 - The report follows the order of declaration. Equivalent categories share one place in the tree,
   and go by the first one's name wherever they're mentioned again in it.
 - A category with several parents appears under each, and its children are shown the first time.

@@ -3,6 +3,9 @@ import ./definitions { Chain, Definitions, Exclusion, Implication, Inclusion, Li
 import ./terms { RelationId, TermId }
 import ./tokens { Located, Mistake, Token }
 
+// Each "some" and each pair of parentheses is one level.
+const max_nesting = 1000
+
 pub data LineMistake { line: LineNumber, mistake: Mistake }
 
 // Holds the first mistake of every line that has one, in order.
@@ -136,7 +139,7 @@ fn Parser.read_description(edit self, edit line: Line) -> TermId {
 }
 
 fn Parser.read_part(edit self, edit line: Line) -> TermId {
-  max_depth 1000
+  max_depth max_nesting + 1  // The innermost name takes a call too.
 
   if line.eat(:keyword(:anything)) { return @stated.terms.add(:anything) }
   if line.eat(:keyword(:nothing)) { return @stated.terms.add(:nothing) }

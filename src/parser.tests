@@ -98,9 +98,22 @@ test "a rule about relations names only relations" {
 test "a description may be long, but not nested without end" {
   long = "A" + " and B".repeat(20_000)
   expect inclusions_in("{declared}every C is {long}") == ["5: C < {long}"]
-  expect mistakes_in("{declared}every A is {"r some ".repeat(999)}B").is_empty()
   expect mistakes_in("{declared}every A is {"(".repeat(5000)}")
-    == ["5:1012: this is nested too deeply"]
+    == ["5:1013: this is nested too deeply"]
+}
+
+test "a description can nest 1,000 levels deep, and no deeper" {
+  (opening, closing) = each(
+    ("r some ".repeat(1000), ""),
+    ("(".repeat(1000), ")".repeat(1000)),
+    ("r some (A and ".repeat(499) + "r some (", ")".repeat(500)),
+  )
+  start = each("every A is ", "category D means ", "exclusive A, ")
+  expect mistakes_in("{declared}{start}{opening}B{closing}").is_empty()
+
+  deeper = "{start}{opening}r some "
+  expect mistakes_in("{declared}{deeper}B{closing}")
+    == ["5:{deeper.size + 1}: this is nested too deeply"]
 }
 
 test "any line is either read or reported" (found: List<Token>) {

@@ -39,3 +39,10 @@ awk 'BEGIN {
 expect_equal "the deep report's lines" "$(wc -l < out)" 1506
 "$PROGRAM" explain deep K1500 K0 > out
 grep -qF '1500. every K1500 is K0  (from 1499 by line 2)' out
+
+# The deepest description that's allowed can also be reasoned about and printed.
+nested=$(awk 'BEGIN { for (i = 0; i < 1000; i++) printf "r some " }')
+printf 'relation r\ncategory B\ncategory C is B\ncategory X is %sC\ncategory Y means %sB\n' \
+  "$nested" "$nested" > nested
+"$PROGRAM" explain nested X Y > out
+grep -qF '1003. every X is Y  (from 1002 by line 5)' out
