@@ -8,7 +8,12 @@ const relations: List<Text> = ["r", "s", "t"]
 
 type Kind = anything | nothing | named(Text) | all_of(List<Kind>) | with_part(Text, Kind)
 
+// What one line of a file says.
 type Statement =
+  | category(Text)
+  | category_is(Text, Kind)
+  | category_means(Text, Kind)
+  | relation(Text)
   | each_is(Kind, Kind)
   | exclusive(List<Kind>)
   | implies(Text, Text)
@@ -16,8 +21,16 @@ type Statement =
 
 pub type Catalog { statements: List<Statement> }
 
+fn bare_catalog() -> Catalog {
+  Catalog {
+    statements: names.map(name => Statement.category(name))
+      + relations.map(name => Statement.relation(name)),
+  }
+}
+
+// A few categories, with statements of every sort about them.
 pub fn random_catalog(seed: Int) -> Catalog {
-  var rng = random.new(seed), statements = List<Statement>()
+  var rng = random.new(seed), statements = bare_catalog().statements
   for _ in 0..rng.between(2, 12) {
     name = Kind.named(names[rng.below(names.size)])
     kind = random_kind(edit rng, 2)
@@ -46,6 +59,33 @@ pub fn random_catalog(seed: Int) -> Catalog {
   Catalog { statements }
 }
 
+// Many categories with several parents or another name, which `random_catalog` seldom makes. The
+// lines are in any order.
+pub fn random_hierarchy(seed: Int) -> Catalog {
+  all: List<Text> = ["Top", "Tool", "本", `"some"`, "C#", "Lens", "Lenses", "Kit", "Zoom", "Set"]
+  var rng = random.new(seed), statements: List<Statement> = [:relation("r"), :category(all[0])]
+  for at in 1..all.size {
+    parts = List.filled_by(1 + rng.below(3), _ => {
+      earlier = Kind.named(all[rng.below(at)])
+      if rng.chance(0.15) { Kind.with_part("r", earlier) } else { earlier }
+    })
+
+    kind = if parts is [only] { only } else { Kind.all_of(parts) }
+    statements.push(match rng.below(10) {
+      0..=1 => :category(all[at])
+      2..=6 => :category_is(all[at], kind)
+      else => :category_means(all[at], kind)
+    })
+  }
+
+  rng.shuffle(edit statements)
+  var kinds = all.map(name => Kind.named(name))
+  rng.shuffle(edit kinds)
+  if rng.chance(0.3) { statements.push(:each_is(kinds[0], kinds[1])) }
+  if rng.chance(0.3) { statements.push(:exclusive([kinds[2], kinds[3]])) }
+  Catalog { statements }
+}
+
 fn random_kind(edit rng: random.Rng, depth: Int) -> Kind {
   match rng.below(if depth == 0 { 30 } else { 70 }) {
     0 => if rng.chance(0.3) { :nothing } else { :anything }
@@ -67,6 +107,10 @@ fn Kind.text(self) -> Text {
 
 pub fn Catalog.text(self) -> Text {
   lines = @statements.map(statement => match statement {
+    :category(name) => "category {name}"
+    :category_is(name, kind) => "category {name} is {kind.text()}"
+    :category_means(name, kind) => "category {name} means {kind.text()}"
+    :relation(name) => "relation {name}"
     :each_is(narrow, broad) => "every {narrow.text()} is {broad.text()}"
     :exclusive(kinds) => "exclusive {kinds.map(kind => kind.text()).join(", ")}"
     :implies(narrow, broad) => "{narrow} implies {broad}"
@@ -74,11 +118,17 @@ pub fn Catalog.text(self) -> Text {
     :chain(first, second, whole) => "{first} then {second} implies {whole}"
   })
 
-  declarations() + lines.join("\n")
+  lines.join("\n")
 }
 
-pub fn declarations() -> Text {
-  (names.map(name => "category {name}\n") + relations.map(name => "relation {name}\n")).join("")
+pub fn declarations() -> Text { bare_catalog().text() + "\n" }
+
+// Returns the names in the order that they're declared.
+pub fn Catalog.categories(self) -> List<Text> {
+  @statements.filter_map(statement => match statement {
+    :category(name) | :category_is(name, _) | :category_means(name, _) => name
+    else => none
+  })
 }
 
 // A listing is known by the text of the kind that it was made up for.
@@ -91,7 +141,7 @@ pub type Market {
 
 pub fn Catalog.market(self) -> Market {
   var market = Market {}, before = -1
-  for name in names { market.make_up(:named(name)) }
+  for name in @categories() { market.make_up(:named(name)) }
   while market.extent() != before {
     before = market.extent()
     for statement in @statements { market.enforce(statement) }
@@ -113,6 +163,12 @@ fn Market.extent(self) -> Int {
 
 fn Market.enforce(edit self, statement: Statement) {
   match statement {
+    :category(_) | :relation(_) => {}
+    :category_is(name, kind) => @enforce(:each_is(:named(name), kind))
+    :category_means(name, kind) => {
+      @enforce(:each_is(:named(name), kind))
+      @enforce(:each_is(kind, :named(name)))
+    }
     :each_is(narrow, broad) => for listing in @listings.keys() {
       if @fits(listing, narrow) { @make_fit(listing, broad) }
     }

@@ -39,51 +39,73 @@ test "only direct parents are shown, whatever was stated" {
     """
 }
 
-// Reads the printed report back, as sorted lines such as "A < B", "A = B" and "A is impossible".
-fn statements_in(report: Str) -> List<Text> {
-  [hierarchy, equivalent, impossible] =
-    report.split_text("\n\n").list() else panic("three sections")
-  var found = List<Text>(), path = List<Text>()
-  for line in hierarchy.lines()[1..] {
-    depth = (line.size - line.trim_start().size) / 2 - 1
-    name = line.trim_start()[..1]
-    path.truncate(depth)
-    found.push("{name} < {path.last() else "-"}")
-    path.push(name)
+// Writes the whole report from the model, by the rules in NOTES.md.
+type PlainReport { market: model.Market, possible: List<Text> }
+
+fn PlainReport.members(self, name: Str) -> List<Text> {
+  @possible.filter(other => @market.is_under(name, other) and @market.is_under(other, name))
+}
+
+fn PlainReport.leaders(self) -> List<Text> { @possible.filter(name => @members(name)[0] == name) }
+
+fn PlainReport.parents(self, name: Str) -> List<Text> {
+  above = @leaders().filter(other => other != name and @market.is_under(name, other))
+  above.filter(far => not above.any(near => near != far and @market.is_under(near, far)))
+}
+
+fn PlainReport.tree(self, name: Str, parent: Str, edit shown: List<Text>) -> List<Text> {
+  if shown.has(name) { return ["{name} (see above)"] }
+  shown.push(name)
+
+  others = @parents(name).filter(other => other != parent).join(", ")
+  note = if others == "" { "" } else { " (also under {others})" }
+  var lines: List<Text> = [@members(name).join(" = ") + note]
+  for child in @leaders().filter(other => @parents(other).has(name)) {
+    lines.append(@tree(child, name, edit shown).map(line => "  {line}"))
   }
 
-  for line in equivalent.lines()[1..] { found.push(line.trim()) }
-  for line in impossible.lines()[1..] { found.push("{line.trim()} is impossible") }
-  found.sorted()
+  lines
 }
 
-fn expected_statements(market: model.Market) -> List<Text> {
-  possible = model.names.filter(name => not market.is_impossible(name))
-  leaders = possible.filter(name => equivalents(market, name)[0] == name)
-  var found =
-    model.names.filter(name => market.is_impossible(name)).map(name => "{name} is impossible")
-  for name in leaders {
-    above = leaders.filter(other => other != name and market.is_under(name, other))
-    direct = above.filter(far => not above.any(near => near != far and market.is_under(near, far)))
-    if direct.is_empty() { found.push("{name} < -") }
-    for parent in direct { found.push("{name} < {parent}") }
-    if equivalents(market, name).size > 1 { found.push(equivalents(market, name).join(" = ")) }
+fn plain_report(catalog: model.Catalog) -> Text {
+  market = catalog.market()
+  impossible = catalog.categories().filter(name => market.is_impossible(name))
+  possible = catalog.categories().filter(name => not impossible.has(name))
+  plain = PlainReport { market, possible }
+
+  var hierarchy = List<Text>(), equivalent = List<Text>(), shown = List<Text>()
+  for name in plain.leaders() {
+    if plain.parents(name).is_empty() { hierarchy.append(plain.tree(name, "", edit shown)) }
+    if plain.members(name).size > 1 { equivalent.push(plain.members(name).join(" = ")) }
   }
 
-  found.sorted()
+  "Hierarchy:{listed(hierarchy)}\n\nEquivalent categories:{listed(equivalent)}\n\n"
+    + "Impossible categories:{listed(impossible)}\n"
 }
 
-fn equivalents(market: model.Market, name: Str) -> List<Text> {
-  model.names.filter(other => {
-    not market.is_impossible(other)
-      and market.is_under(name, other)
-      and market.is_under(other, name)
-  })
+fn listed(lines: [Text]) -> Text {
+  if lines.is_empty() { " none" } else { lines.map(line => "\n  {line}").join("") }
 }
 
-test "the printed report agrees with the model on random catalogs" {
+test "the printed report is just the model's on random catalogs" {
   for seed in 1000..2000 {
     catalog = model.random_catalog(seed)
-    expect statements_in(classified(catalog.text())) == expected_statements(catalog.market())
+    expect classified(catalog.text()) == plain_report(catalog)
   }
+}
+
+test "the printed report is just the model's on tangled hierarchies" {
+  var lines = List<Text>()
+  for seed in 0..400 {
+    catalog = model.random_hierarchy(seed)
+    printed = classified(catalog.text())
+    expect printed == plain_report(catalog)
+    for line in printed.lines() { lines.push(line) }
+  }
+
+  // The catalogs do reach each sort of line.
+  expect lines.count(line => line.ends_with("(see above)")) > 100
+  expect lines.count(line => line.contains(" = ") and line.contains("(also under")) > 20
+  expect lines.count(line => line.contains("(also under") and line.contains(", ")) > 20
+  expect lines.count(line => line == "Impossible categories:") > 20
 }
