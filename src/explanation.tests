@@ -91,38 +91,71 @@ test "a question about an impossible category is always told so" {
     == ["KitLens falls under itself, as every category does.", "KitLens is impossible:"]
 }
 
-// Returns a step's sentence as a description and what it's said to be.
-fn sides(sentence: Str) -> (Text, Text) {
-  if sentence.strip_prefix("nothing can be ") is some(kind) { return (kind, "nothing") }
-  stated = parser.parse(model.declarations() + sentence)
-  [only] = stated.inclusions.keys() else panic("it's one statement")
-  (stated.text(only.narrow), stated.text(only.broad))
+// Returns the sentence that a derivation with this heading has to end in.
+fn promised_by(heading: Str) -> Text {
+  if heading.strip_suffix(" is impossible:") is some(name) { return "nothing can be {name}" }
+  (narrow, some(broad)) = heading.cut_text(" falls under ") else panic("it's a heading")
+  "every {narrow} is {broad.trim_suffix(":")}"
 }
 
-// Checks each printed step against just what it cites, read back as a file of its own.
-fn expect_steps_to_follow(explanation: Str, source: [Str]) {
-  var earlier = List<Text>()
-  for line in explanation.lines() {
-    if not line.starts_with(" ") { earlier.clear() }
-    (_, some(step)) = line.cut_text(". ") else continue
+// Checks one printed derivation as a reader would, with the model as the judge of each step.
+fn expect_sound(derivation: Str, catalog: model.Catalog) {
+  (top, some(used)) = derivation.cut_text("  Definitions used:\n") else panic("it has an end")
+  lines = top.lines()
+  var sentences = List<Text>(), cited_steps = Set<Int>(), cited_lines = Set<Int>()
+  for at, line in lines[1..] {
+    step = line.strip_prefix("  {at + 1}. ") else panic("the steps are numbered in order")
     (sentence, some(why)) = step.cut_text("  (") else panic("every step has a reason")
     (from, by_line) = why.trim_suffix(")").cut_text("by line ")
-    var given =
-      from.replace(",", "").words().filter_map(word => word.to_int()).map(n => earlier[n - 1])
-    if by_line?.to_int() is some(number) { given.push(source[number - 1]) }
+    numbers = from.replace(",", "").words().filter_map(word => word.to_int())
+    source_line = by_line?.to_int()
+    expect catalog.supports(sentence, numbers.map(number => sentences[number - 1]), source_line)
 
-    (narrow, broad) = sides(sentence)
-    text = "{model.declarations()}category X means {narrow}\ncategory Y means {broad}\n"
-    deduced = reasoner.deduce(parser.parse(text + given.join("\n")))
-    [x, y] = deduced.stated.categories().last_items(2) else panic("they're the last two")
-    expect deduced.falls_under(x, y)
-    earlier.push("every {narrow} is {broad}")
+    sentences.push(sentence)
+    cited_steps.extend(numbers)
+    if source_line is some(number) { cited_lines.add(number) }
   }
+
+  expect sentences.last() == promised_by(lines[0])
+  expect cited_steps.size == sentences.size - 1  // No step is spare.
+
+  text = catalog.text()
+  source = text.lines()
+  quoted = cited_lines.keys().sorted().map(number => "    line {number}: {source[number - 1]}")
+  expect used.trim_end() == quoted.join("\n")
 }
 
-test "each printed step follows from what it cites, on random catalogs" {
-  for seed in 3000..3150 {
-    text = model.random_catalog(seed).text()
-    for name in model.names { expect_steps_to_follow(explained(text, name), text.lines()) }
+// Returns how many derivations there were.
+fn expect_all_sound(catalog: model.Catalog) -> Int {
+  text = catalog.text()
+  deduced = reasoner.deduce(parser.parse(text))
+  explainer = Explainer { deduced, source: text.lines() }
+  categories = deduced.stated.categories()
+  var derivations = Set<Text>()
+  for narrow in categories {
+    answers = categories.map(broad => explainer.placement(narrow, broad).text)
+    for answer in answers + [explainer.category(narrow)] {
+      for part in answer.split_text("\n\n") {
+        if part.lines()[0].ends_with(":") { derivations.add(part.trim_end()) }
+      }
+    }
   }
+
+  for derivation in derivations { expect_sound(derivation, catalog) }
+  derivations.size
+}
+
+test "each printed derivation shows what its heading says, on random catalogs" {
+  var checked = 0
+  for seed in 3000..3400 { checked += expect_all_sound(model.random_catalog(seed)) }
+  for seed in 400..460 { checked += expect_all_sound(model.random_hierarchy(seed)) }
+  expect checked > 2000
+}
+
+test "the model refuses a step that cites too little, or the wrong line" {
+  catalog = model.random_catalog(0)
+  cited: List<Text> = ["every A r some (B and C)", "every C is D"]
+  expect catalog.supports("every A r some D", cited, none)
+  expect not catalog.supports("every A r some D", cited[..1], 1)
+  expect not catalog.supports(each("every A s some D", "nothing can be A"), cited, none)
 }

@@ -139,9 +139,11 @@ pub type Market {
   impossible: Set<Text> = Set(),
 }
 
-pub fn Catalog.market(self) -> Market {
+pub fn Catalog.market(self) -> Market { @market_with(@categories().map(name => Kind.named(name))) }
+
+fn Catalog.market_with(self, kinds: [Kind]) -> Market {
   var market = Market {}, before = -1
-  for name in @categories() { market.make_up(:named(name)) }
+  for kind in kinds { market.make_up(kind) }
   while market.extent() != before {
     before = market.extent()
     for statement in @statements { market.enforce(statement) }
@@ -212,4 +214,54 @@ fn Market.make_fit(edit self, listing: Str, kind: Kind) {
       @links.add((Text(listing), relation, part.text()))
     }
   }
+}
+
+// Whether a derivation's sentence follows from just the cited ones and that line of the catalog.
+pub fn Catalog.supports(self, sentence: Str, cited: [Text], line: Int?) -> Bool {
+  var statements = cited.map(each => read_sentence(each)).map(((a, b)) => Statement.each_is(a, b))
+  if line is some(number) { statements.push(@statements[number - 1]) }
+
+  (narrow, broad) = read_sentence(sentence)
+  market = Catalog { statements }.market_with([narrow])
+  market.impossible.has(narrow.text()) or market.fits(narrow.text(), broad)
+}
+
+// Returns what the sentence is about, and what that's said to be. This doesn't use the program's
+// parser, and knows only names that have no spaces.
+fn read_sentence(sentence: Str) -> (Kind, Kind) {
+  spaced = sentence.replace("nothing can be ", "no ").replace("(", "( ").replace(")", " )")
+  var words = spaced.words().map(word => Text(word)).reversed()
+  is_denial = eat(edit words, "no")
+  expect is_denial or eat(edit words, "every")
+
+  narrow = read_part(edit words)
+  _ = eat(edit words, "is")
+  broad = if is_denial { Kind.nothing } else { read_kind(edit words) }
+  expect words.is_empty()
+  (narrow, broad)
+}
+
+// The next word is the list's last.
+fn eat(edit words: List<Text>, word: Str) -> Bool {
+  if words.last() != word { return false }
+  _ = words.pop()
+  true
+}
+
+fn read_kind(edit words: List<Text>) -> Kind {
+  var parts: List<Kind> = [read_part(edit words)]
+  while eat(edit words, "and") { parts.push(read_part(edit words)) }
+  if parts is [only] { only } else { :all_of(parts) }
+}
+
+fn read_part(edit words: List<Text>) -> Kind {
+  word = words.pop() else panic("the sentence is cut short")
+  if eat(edit words, "some") { return :with_part(word, read_part(edit words)) }
+  if word == "anything" { return :anything }
+  if word == "nothing" { return :nothing }
+  if word != "(" { return :named(word) }
+
+  inner = read_kind(edit words)
+  expect eat(edit words, ")")
+  inner
 }
