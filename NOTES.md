@@ -11,6 +11,9 @@ SPEC.md is a brief, so these were decided here. The owner may want them otherwis
   category, so it's listed apart.
 - **Is finding an impossible category a failure of the command?** No. It's part of the report, and
   the exit code is 0.
+- **Does `explain` find that an impossible category falls under another?** Yes, under any, so the
+  exit code is 0. It shows why the category is impossible, after the placement's own derivation if
+  there is one. A script can't tell by the exit code that a category is impossible.
 
 ## Rules that must always hold
 1. Every placement traces back, step by step, to definitions that the editors stated.

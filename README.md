@@ -29,8 +29,8 @@ In a derivation, each step cites earlier steps and lines of the file:
       5. every TravelSet contains some CameraBody  (from 3, 4)
 
 Pass `-` as the file to read standard input. The exit code is 0 for an answer, 1 if the placement
-that you asked about has no derivation, 2 for a mistake in the file or the command line, and 3 if
-the output couldn't be written.
+that you asked about doesn't follow, 2 for a mistake in the file or the command line, and 3 if the
+output couldn't be written.
 
 ## Writing definitions
 A file is UTF-8, with one statement on each line, in any order. `#` starts a comment.

@@ -1,59 +1,33 @@
 // Words derivations for an editor, as numbered steps that cite each other and the file's lines.
+import ./answer { Finding }
 import ./definitions { Definitions, Implication, Inclusion, LineNumber }
 import ./derivation
 import ./inference { Fact, Step }
-import ./placement
 import ./reasoner { Deductions }
-import ./terms { TermId }
 
 // `source` is the file's lines.
 pub data Explainer { deduced: read Deductions, source: [Str] }
 
-pub data Answer { text: Text, is_derived: Bool }
-
-pub fn Explainer.placement(self, narrow: TermId, broad: TermId) -> Answer {
-  (narrow_name, broad_name) = (@deduced.stated.text(narrow), @deduced.stated.text(broad))
-  is_derived = @deduced.known.has(:under(narrow, broad))
-  var parts = List<Text>()
-  if narrow == broad {
-    parts.push("{narrow_name} falls under itself, as every category does.\n")
-  } else if is_derived {
-    parts.push(@why_under(narrow, broad))
-  } else if not @deduced.is_impossible(narrow) {
-    parts.push(
-      "It doesn't follow from the definitions that {narrow_name} falls under {broad_name}.\n"
-    )
-    parts.push("That alone doesn't mean that no listing is both.\n")
-  }
-
-  if @deduced.is_impossible(narrow) { parts.push(@why_impossible(narrow)) }
-  Answer { text: parts.join("\n"), is_derived }
+pub fn Explainer.text(self, findings: [Finding]) -> Text {
+  findings.map(finding => @paragraph(finding)).join("\n")
 }
 
-// Explains all that the classification says of the category.
-pub fn Explainer.category(self, category: TermId) -> Text {
-  :placed(equivalents, parents) =
-    placement.place(@deduced, category) else return @why_impossible(category)
-
-  var parts = parents.sorted().map(parent => @why_under(category, parent))
-  for other in equivalents.filter(other => other != category).sorted() {
-    parts.append([@why_under(category, other), @why_under(other, category)])
-  }
-
-  if parts.is_empty() {
-    return "The definitions don't place {@deduced.stated.text(category)} under any other category.\n"
-  }
-
-  parts.join("\n")
-}
-
-fn Explainer.why_under(self, narrow: TermId, broad: TermId) -> Text {
+fn Explainer.paragraph(self, finding: Finding) -> Text {
   stated = @deduced.stated
-  "{stated.text(narrow)} falls under {stated.text(broad)}:\n{@why(:under(narrow, broad))}"
-}
-
-fn Explainer.why_impossible(self, category: TermId) -> Text {
-  "{@deduced.stated.text(category)} is impossible:\n{@why(:impossible(category))}"
+  match finding {
+    :itself(category) => "{stated.text(category)} falls under itself, as every category does.\n"
+    :falls_under(narrow, broad) => {
+      "{stated.text(narrow)} falls under {stated.text(broad)}:\n{@why(:under(narrow, broad))}"
+    }
+    :impossible(category) => "{stated.text(category)} is impossible:\n{@why(:impossible(category))}"
+    :does_not_follow(narrow, broad) => {
+      "It doesn't follow from the definitions that {stated.text(narrow)} falls under "
+        + "{stated.text(broad)}.\n\nThat alone doesn't mean that no listing is both.\n"
+    }
+    :unplaced(category) => {
+      "The definitions don't place {stated.text(category)} under any other category.\n"
+    }
+  }
 }
 
 fn Explainer.why(self, goal: Fact) -> Text {

@@ -1,3 +1,4 @@
+import ./answer
 import ./model
 import ./parser
 import ./reasoner
@@ -6,8 +7,9 @@ fn explained(text: Str, narrow: Str, broad: Str? = none) -> Text {
   deduced = reasoner.deduce(parser.parse(text))
   explainer = Explainer { deduced, source: text.lines() }
   subject = deduced.stated.find_category(narrow) else panic("it's declared")
-  name = broad else return explainer.category(subject)
-  explainer.placement(subject, deduced.stated.find_category(name) else panic("it's declared")).text
+  name = broad else return explainer.text(answer.about_category(deduced, subject))
+  other = deduced.stated.find_category(name) else panic("it's declared")
+  explainer.text(answer.about_placement(deduced, subject, other))
 }
 
 const kits = """
@@ -133,9 +135,9 @@ fn expect_all_sound(catalog: model.Catalog) -> Int {
   categories = deduced.stated.categories()
   var derivations = Set<Text>()
   for narrow in categories {
-    answers = categories.map(broad => explainer.placement(narrow, broad).text)
-    for answer in answers + [explainer.category(narrow)] {
-      for part in answer.split_text("\n\n") {
+    answers = categories.map(broad => answer.about_placement(deduced, narrow, broad))
+    for findings in answers + [answer.about_category(deduced, narrow)] {
+      for part in explainer.text(findings).split_text("\n\n") {
         if part.lines()[0].ends_with(":") { derivations.add(part.trim_end()) }
       }
     }

@@ -2,8 +2,10 @@
 import cli
 import io
 import system
+import ./answer
 import ./definitions { Definitions }
 import ./explanation { Explainer }
+import ./meaning { follows }
 import ./parser
 import ./reasoner
 import ./report
@@ -18,7 +20,7 @@ type Command =
 
 Command is cli.Cli
 
-const not_derived: u8 = 1
+const does_not_follow: u8 = 1
 const bad_input: u8 = 2
 const lost_output: u8 = 3
 
@@ -26,6 +28,8 @@ const lost_output: u8 = 3
 data Stopped { exit_code: u8, messages: List<Text> }
 
 fn main() -> u8 {
+  claim every explain(_, _, _) returned exit_code { result == exit_code }
+
   command = cli.read<Command>("categories") catch e { return cli.report(e) }
   run(command) catch stopped {
     for message in stopped.messages { Log.line("{system.unquoted_line(message)}") }
@@ -44,25 +48,38 @@ fn run(command: Command) -> u8 {
 }
 
 fn explain(file: cli.FileOrDash, category: Str, broader: Str?) -> u8 {
+  // The exit code is 1 if the placement that was asked about doesn't follow, and otherwise 0.
+  claim if succeeds {
+    any parse(_, _) returned stated {
+      find(stated, category) returns narrow
+        and if broader is some(name) {
+          find(stated, name) returns broad
+            and result == if follows(stated, :under(narrow, broad)) { 0 } else { 1 }
+        } else {
+          result == 0
+        }
+    }
+  }
+
   source = read(file)
   stated = parse(file, source)
   narrow = find(stated, category)
   wanted = if broader is some(name) { find(stated, name) } else { none }
   deduced = reasoner.deduce(stated)
-  explainer = Explainer { deduced, source: source.lines() }
-  broad = wanted else {
-    print(explainer.category(narrow))
-    return 0
+  findings = match wanted {
+    some(broad) => answer.about_placement(deduced, narrow, broad)
+    none => answer.about_category(deduced, narrow)
   }
 
-  answer = explainer.placement(narrow, broad)
-  print(answer.text)
-  if answer.is_derived { 0 } else { not_derived }
+  print(Explainer { deduced, source: source.lines() }.text(findings))
+  if findings.any(finding => finding is :does_not_follow(_, _)) { does_not_follow } else { 0 }
 }
 
 // No name has a quote in it, so one that's passed with the quotes that it's printed in is found
 // too.
 fn find(stated: Definitions, name: Str) -> TermId {
+  claim if succeeds { stated.is_category(result) }
+
   stated.find_category(name.trim_chars("\""))
     else fail stop(bad_input, "the category {name} isn't declared")
 }

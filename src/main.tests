@@ -1,6 +1,7 @@
 // These tests run the real main on a simulated machine.
 import tasks
 import server/scenarios { CommandResult, run_command, start_command, write_file }
+import ./model
 
 const kits = """
   relation contains
@@ -63,6 +64,43 @@ test "explain exits with 0 for a derivation, and with 1 if there's none" with sc
 
     expect run_command("explain kits {each("Prime", "Prime Lens", "Lens Prime")}")
       == refusal("categories: the category Prime isn't declared")
+  })
+}
+
+test "explain exits with 0 for an impossible category, whatever it's asked" with scenarios {
+  with_tool(() => {
+    write_file("clash", "{kits}\nexclusive Body, Lens\ncategory Odd is Body and Zoom")
+    question = each("Odd", "Odd Odd", "Odd Lens", "Odd Bundle")
+    outcome = run_command("explain clash {question}")
+    expect outcome.exit_code == 0 and outcome.stderr == ""
+    expect outcome.stdout.contains("Odd is impossible:\n")
+    expect not outcome.stdout.contains("doesn't follow")
+
+    expect run_command("explain clash Lens Odd").exit_code == 1
+    report = run_command("classify clash")
+    expect report.exit_code == 0 and report.stdout.ends_with("Impossible categories:\n  Odd\n")
+  })
+}
+
+test "explain's verdict and exit code are the model's on random catalogs" with scenarios {
+  catalog = model.random_catalog(each(4000..4030))
+  market = catalog.market()
+  with_tool(() => {
+    write_file("random", catalog.text())
+    for narrow in model.names {
+      for broad in model.names {
+        outcome = run_command("explain random {narrow} {broad}")
+        is_impossible = market.is_impossible(narrow)
+        is_under = is_impossible or market.is_under(narrow, broad)
+        expect outcome.exit_code == if is_under { 0 } else { 1 }
+        expect outcome.stdout.contains("{narrow} is impossible:\n") == is_impossible
+        if is_impossible { continue }
+
+        opening = if is_under { "" } else { "It doesn't follow from the definitions that " }
+        expect outcome.stdout.starts_with("{opening}{narrow} falls under ")
+        expect narrow == broad or outcome.stdout.contains("{narrow} falls under {broad}")
+      }
+    }
   })
 }
 

@@ -52,7 +52,7 @@ pub fn Deductions.categories_over(self, category: TermId) -> List<TermId> {
   @known.kinds_of(category).filter(kind => @stated.is_category(kind))
 }
 
-proof fn known_is_exact(deduced: Deductions, category: TermId, kind: TermId) {
+pub proof fn known_is_exact(deduced: Deductions, category: TermId, kind: TermId) {
   spec is_impossible = deduced.known.has(:impossible(category))
   claim if deduced.stated.is_category(category) {
     follows(deduced.stated, :impossible(category)) == is_impossible

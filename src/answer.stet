@@ -1,0 +1,149 @@
+// Decides what `explain` says, before any of it is worded.
+import ./definitions { Definitions }
+import ./meaning { follows }
+import ./placement { is_ancestor, is_under }
+import ./reasoner { Deductions, known_is_exact }
+import ./terms { TermId }
+
+// One paragraph of an answer. `falls_under` and `impossible` are printed with their derivations.
+pub type Finding =
+  | itself(category: TermId)
+  | falls_under(narrow: TermId, broad: TermId)
+  | impossible(category: TermId)
+  | does_not_follow(narrow: TermId, broad: TermId)
+  | unplaced(category: TermId)
+
+// Whether what the finding tells an editor is true.
+pub spec fn is_right(stated: Definitions, finding: Finding) -> Bool {
+  match finding {
+    :itself(_) => true
+    :falls_under(narrow, broad) => is_under(stated, narrow, broad)
+    :impossible(category) => follows(stated, :impossible(category))
+    :does_not_follow(narrow, broad) => not is_under(stated, narrow, broad)
+    :unplaced(category) => every other: TermId {
+      if stated.is_category(other) and is_under(stated, category, other) { other == category }
+    }
+  }
+}
+
+// Whether there's a derivation to print, if the finding needs one.
+pub spec fn is_backed(deduced: Deductions, finding: Finding) -> Bool {
+  match finding {
+    :falls_under(narrow, broad) => {
+      narrow != broad
+        and deduced.stated.is_category(broad)
+        and deduced.known.has(:under(narrow, broad))
+    }
+    :impossible(category) => deduced.known.has(:impossible(category))
+    :itself(_) | :does_not_follow(_, _) | :unplaced(_) => true
+  }
+}
+
+pub fn about_placement(deduced: Deductions, narrow: TermId, broad: TermId) -> List<Finding> {
+  require deduced.stated.is_category(narrow), deduced.stated.is_category(broad)
+
+  spec stated = deduced.stated
+  claim every finding in result { is_right(stated, finding) and is_backed(deduced, finding) }
+
+  // It says that the placement doesn't follow exactly when it doesn't.
+  claim if is_under(stated, narrow, broad) {
+    not result.any(finding => finding is :does_not_follow(_, _))
+  } else {
+    result == [Finding.does_not_follow(narrow, broad)]
+  }
+
+  // It says so whenever the category is impossible. Any other placement that follows is derived.
+  claim result.has(:impossible(narrow)) == follows(stated, :impossible(narrow))
+  claim if is_under(stated, narrow, broad) and not follows(stated, :impossible(narrow)) {
+    result == [if narrow == broad { Finding.itself(narrow) } else { :falls_under(narrow, broad) }]
+  }
+
+  proof known_is_exact(deduced, narrow, broad)
+  if not deduced.falls_under(narrow, broad) { return [:does_not_follow(narrow, broad)] }
+
+  var findings = List<Finding>()
+  if narrow == broad {
+    findings.push(:itself(narrow))
+  } else if deduced.known.has(:under(narrow, broad)) {
+    findings.push(:falls_under(narrow, broad))
+  }
+
+  if deduced.is_impossible(narrow) { findings.push(:impossible(narrow)) }
+  findings
+}
+
+// Covers all that the classification says of the category.
+pub fn about_category(deduced: Deductions, category: TermId) -> List<Finding> {
+  require deduced.stated.is_category(category)
+
+  spec stated = deduced.stated
+  spec is_possible = not follows(stated, :impossible(category))
+  claim every finding in result { is_right(stated, finding) and is_backed(deduced, finding) }
+  claim not result.is_empty() and not result.any(finding => finding is :does_not_follow(_, _))
+  claim if not is_possible { result == [Finding.impossible(category)] }
+
+  // Each equivalent category is derived in both directions.
+  claim every other: TermId {
+    if is_possible
+        and other != category
+        and stated.is_category(other)
+        and is_under(stated, category, other)
+        and is_under(stated, other, category) {
+      result.has(:falls_under(category, other)) and result.has(:falls_under(other, category))
+    }
+  }
+
+  // Each broader category is at or above a parent that's derived.
+  claim every other: TermId {
+    if is_possible and is_ancestor(stated, category, other) {
+      any parent: TermId {
+        result.has(:falls_under(category, parent))
+          and is_ancestor(stated, category, parent)
+          and is_under(stated, parent, other)
+      }
+    }
+  }
+
+  :placed(equivalents, parents) =
+    placement.place(deduced, category) else return [:impossible(category)]
+
+  others = equivalents.filter(other => other != category)
+  if parents.is_empty() and others.is_empty() { return [:unplaced(category)] }
+
+  prove every parent in parents { is_backed(deduced, :falls_under(category, parent)) } by {
+    known_is_exact(deduced, category, parent)
+  }
+
+  prove every other in others {
+    is_backed(deduced, :falls_under(category, other))
+      and is_backed(deduced, :falls_under(other, category))
+  } by {
+    known_is_exact(deduced, category, other)
+    known_is_exact(deduced, other, category)
+  }
+
+  placements(category, parents.sorted(), others.sorted())
+}
+
+fn placements(category: TermId, parents: [TermId], equivalents: [TermId]) -> List<Finding> {
+  claim every finding: Finding {
+    result.has(finding)
+      == (finding is :falls_under(narrow, broad)
+        and ((narrow == category and (parents.has(broad) or equivalents.has(broad)))
+          or (broad == category and equivalents.has(narrow))))
+  }
+
+  var findings = parents.map(parent => Finding.falls_under(category, parent))
+  for at, other in equivalents {
+    invariant every finding: Finding {
+      findings.has(finding)
+        == (finding is :falls_under(narrow, broad)
+          and ((narrow == category and (parents.has(broad) or equivalents[..at].has(broad)))
+            or (broad == category and equivalents[..at].has(narrow))))
+    }
+
+    findings.append([:falls_under(category, other), :falls_under(other, category)])
+  }
+
+  findings
+}
