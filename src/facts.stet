@@ -23,6 +23,7 @@ pub type Facts {
       @kinds.get(subject).has(kind) == @positions.has(:under(subject, kind))
     }
   }
+  claim every subject: TermId { @kinds.get(subject).all_distinct(kind => kind) }
   claim every target: TermId {
     every source: Neighbor {
       @sources.get(target).has(source)
@@ -59,6 +60,7 @@ pub fn Facts.step_for(self, fact: Fact) -> Step {
 // Returns all that the subject is known to fall under.
 pub fn Facts.kinds_of(self, subject: TermId) -> [TermId] {
   claim every kind: TermId { result.has(kind) == @has(:under(subject, kind)) }
+  claim result.all_distinct(kind => kind)
 
   @kinds.get(subject)
 }

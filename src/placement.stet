@@ -28,7 +28,7 @@ pub fn place(deduced: Deductions, category: TermId) -> Placement {
   }
 
   claim if result is :placed(equivalents, _) {
-    every other: TermId {
+    equivalents.all_distinct(other => other) and every other: TermId {
       equivalents.has(other)
         == (stated.is_category(other)
           and is_under(stated, category, other)
@@ -107,7 +107,7 @@ pub spec fn are_unrelated(stated: Definitions, categories: [TermId]) -> Bool {
   }
 }
 
-proof fn under_is_transitive(stated: Definitions, a: TermId, b: TermId, c: TermId) {
+pub proof fn under_is_transitive(stated: Definitions, a: TermId, b: TermId, c: TermId) {
   about is_under(stated, a, b), is_under(stated, b, c)
   claim if is_under(stated, a, b) and is_under(stated, b, c) { is_under(stated, a, c) }
 }

@@ -39,6 +39,7 @@ pub fn Deductions.falls_under(self, narrow: TermId, broad: TermId) -> Bool {
 pub fn Deductions.categories_over(self, category: TermId) -> List<TermId> {
   proved require @stated.is_category(category) and not follows(@stated, :impossible(category))
 
+  claim result.all_distinct(other => other)
   claim every other: TermId {
     result.has(other) == (@stated.is_category(other) and follows(@stated, :under(category, other)))
   }

@@ -1,32 +1,14 @@
 // Lays out the hierarchy, the equivalent categories and the impossible ones, in the order that the
 // categories were declared.
 import ./definitions { Definitions }
+import ./grouping { Group, Grouping }
 import ./multimap { Multimap }
-import ./placement
 import ./reasoner { Deductions }
 import ./terms { TermId }
 
-// Equivalent categories share one place in the hierarchy, and the first one declared leads them.
-type Group { members: List<TermId>, parents: List<TermId> }
-
 pub fn classification(deduced: Deductions) -> Text {
   stated = deduced.stated
-  var groups = Map<TermId, Group>(), leaders = Map<TermId, TermId>(), impossible = List<Text>()
-  for category in stated.categories() {
-    if leaders.has(category) { continue }
-    match placement.place(deduced, category) {
-      :impossible => impossible.push(stated.text(category))
-      :placed(equivalents, parents) => {
-        for member in equivalents { leaders[member] = category }
-        groups[category] = Group { members: equivalents.sorted(), parents }
-      }
-    }
-  }
-
-  for _, edit group in groups {
-    group.parents = group.parents.map(each => leaders[each]).sorted()
-  }
-
+  Grouping { groups, impossible } = grouping.group(deduced)
   duplicates = groups.filter_map((_, group) => {
     if group.members.size > 1 { names(stated, group.members, " = ") } else { none }
   })
@@ -34,7 +16,7 @@ pub fn classification(deduced: Deductions) -> Text {
   [
     section("Hierarchy", tree(stated, groups)),
     section("Equivalent categories", duplicates),
-    section("Impossible categories", impossible),
+    section("Impossible categories", impossible.map(category => stated.text(category))),
   ].join("\n")
 }
 

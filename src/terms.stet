@@ -25,12 +25,21 @@ pub fn has_parts_before(term: Term, limit: Int) -> Bool {
   }
 }
 
+// Whether none is listed twice, and they're in the order that they were added. For categories,
+// that's the order of declaration.
+pub spec fn is_in_order(ids: [TermId]) -> Bool {
+  every j in 0..ids.size {
+    every i in 0..j { ids[i] < ids[j] }
+  }
+}
+
 pub fn Terms.new() -> Terms { Terms {} }
 
 pub fn Terms.count(self) -> Size { @list.size }
 
 pub fn Terms.ids(self) -> List<TermId> {
   claim every id: TermId { result.has(id) == (@get(id) is not none) }
+  claim result.size == @count() and every at, id in result { Int(id) == at }
 
   List.filled_by(@list.size, at => TermId(u32(at)))
 }

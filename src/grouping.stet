@@ -1,0 +1,236 @@
+// Gathers equivalent categories into groups, which each have one place in the hierarchy.
+import ./definitions { Definitions }
+import ./meaning { follows }
+import ./placement { are_unrelated, is_ancestor, is_under }
+import ./reasoner { Deductions }
+import ./terms { TermId, is_in_order }
+
+// The first member that was declared leads a group. `parents` has the leaders of other groups.
+pub data Group { members: List<TermId>, parents: List<TermId> }
+
+// The groups are kept by their leaders.
+pub data Grouping { groups: Map<TermId, Group>, impossible: List<TermId> }
+
+pub spec fn is_possible(stated: Definitions, category: TermId) -> Bool {
+  stated.is_category(category) and not follows(stated, :impossible(category))
+}
+
+pub spec fn is_equivalent(stated: Definitions, category: TermId, other: TermId) -> Bool {
+  stated.is_category(other)
+    and is_under(stated, category, other)
+    and is_under(stated, other, category)
+}
+
+pub spec fn is_leader(stated: Definitions, category: TermId) -> Bool {
+  is_possible(stated, category) and every other: TermId {
+    if is_equivalent(stated, category, other) { category <= other }
+  }
+}
+
+// Whether `broad` is strictly broader, with no category between the two.
+pub spec fn is_parent(stated: Definitions, narrow: TermId, broad: TermId) -> Bool {
+  is_ancestor(stated, narrow, broad) and every between: TermId {
+    not (is_ancestor(stated, narrow, between) and is_ancestor(stated, between, broad))
+  }
+}
+
+pub spec fn are_members(stated: Definitions, leader: TermId, members: [TermId]) -> Bool {
+  is_in_order(members)
+    and every other: TermId { members.has(other) == is_equivalent(stated, leader, other) }
+}
+
+// Whether each broader category is at or above one of the parents.
+pub spec fn lose_nothing(stated: Definitions, category: TermId, parents: [TermId]) -> Bool {
+  every other: TermId {
+    if is_ancestor(stated, category, other) {
+      any parent in parents { is_under(stated, parent, other) }
+    }
+  }
+}
+
+pub spec fn are_parents(stated: Definitions, category: TermId, parents: [TermId]) -> Bool {
+  is_in_order(parents) and lose_nothing(stated, category, parents) and every other: TermId {
+    parents.has(other) == (is_leader(stated, other) and is_parent(stated, category, other))
+  }
+}
+
+// Whether these are just the groups that the definitions imply.
+pub spec fn are_groups(stated: Definitions, groups: Map<TermId, Group>) -> Bool {
+  (every category: TermId { groups.has(category) == is_leader(stated, category) })
+    and every leader, group in groups {
+      are_members(stated, leader, group.members) and are_parents(stated, leader, group.parents)
+    }
+}
+
+pub spec fn are_impossible(stated: Definitions, categories: [TermId]) -> Bool {
+  is_in_order(categories) and every category: TermId {
+    categories.has(category)
+      == (stated.is_category(category) and follows(stated, :impossible(category)))
+  }
+}
+
+pub fn group(deduced: Deductions) -> Grouping {
+  spec stated = deduced.stated
+  claim are_groups(stated, result.groups) and are_impossible(stated, result.impossible)
+
+  Gathered { places, leaders, impossible } = gather(deduced)
+  var groups = Map<TermId, Group>()
+  for leader, place in places {
+    groups[leader] = Group {
+      members: place.members,
+      parents: leaders_of(deduced.stated, leader, place.parents, leaders),
+    }
+  }
+
+  Grouping { groups, impossible }
+}
+
+// In `places`, a parent may be any member of its group. `leaders` has each category's leader.
+type Gathered { places: Map<TermId, Group>, leaders: Map<TermId, TermId>, impossible: List<TermId> }
+
+spec fn stand_for_parents(stated: Definitions, category: TermId, parents: [TermId]) -> Bool {
+  opaque
+  are_unrelated(stated, parents)
+    and lose_nothing(stated, category, parents)
+    and every parent in parents { is_parent(stated, category, parent) }
+}
+
+spec fn are_placed(stated: Definitions, places: Map<TermId, Group>) -> Bool {
+  every leader, place in places {
+    are_members(stated, leader, place.members) and stand_for_parents(stated, leader, place.parents)
+  }
+}
+
+spec fn are_leaders(stated: Definitions, leaders: Map<TermId, TermId>) -> Bool {
+  every category: TermId {
+    if is_possible(stated, category) {
+      leaders.get(category) is some(leader)
+        and is_leader(stated, leader)
+        and is_equivalent(stated, leader, category)
+    }
+  }
+}
+
+fn gather(deduced: Deductions) -> Gathered {
+  spec stated = deduced.stated
+  claim every category: TermId { result.places.has(category) == is_leader(stated, category) }
+  claim are_placed(stated, result.places) and are_leaders(stated, result.leaders)
+  claim are_impossible(stated, result.impossible)
+
+  var places = Map<TermId, Group>(), leaders = Map<TermId, TermId>(), impossible = List<TermId>()
+  for at, category in deduced.stated.terms.ids() {
+    invariant are_placed(stated, places) and is_in_order(impossible)
+    invariant every id: TermId { places.has(id) == (Int(id) < at and is_leader(stated, id)) }
+    invariant every id: TermId {
+      impossible.has(id)
+        == (Int(id) < at and stated.is_category(id) and follows(stated, :impossible(id)))
+    }
+
+    invariant every member, leader in leaders {
+      places.has(leader) and is_equivalent(stated, leader, member)
+    }
+
+    invariant every leader, _ in places {
+      every member: TermId {
+        if is_equivalent(stated, leader, member) { leaders.has(member) }
+      }
+    }
+
+    invariant every id: TermId {
+      if Int(id) < at and is_possible(stated, id) { leaders.has(id) }
+    }
+
+    if not deduced.stated.is_category(category) or leaders.has(category) { continue }
+    match placement.place(deduced, category) {
+      :impossible => impossible.push(category)
+      :placed(equivalents, parents) => {
+        prove every other: TermId {
+          if is_equivalent(stated, category, other) { category <= other }
+        } by {
+          prove is_possible(stated, other)
+          prove if leaders.get(other) is some(leader) { is_equivalent(stated, leader, category) }
+        }
+
+        lead(edit leaders, equivalents, category)
+        places[category] = Group { members: equivalents.sorted(), parents }
+      }
+    }
+  }
+
+  Gathered { places, leaders, impossible }
+}
+
+fn lead(edit leaders: Map<TermId, TermId>, members: [TermId], leader: TermId) {
+  claim every id: TermId {
+    leaders.get(id) == if members.has(id) { leader } else { (old leaders).get(id) }
+  }
+
+  for member in members { leaders[member] = leader }
+}
+
+fn leaders_of(
+  stated: Definitions,
+  category: TermId,
+  parents: [TermId],
+  leaders: Map<TermId, TermId>,
+) -> List<TermId> {
+  proved require is_possible(stated, category) and stand_for_parents(stated, category, parents)
+  proved require are_leaders(stated, leaders)
+
+  claim are_parents(stated, category, result)
+
+  renamed = parents.map(parent => leaders[parent])
+  prove every at, parent in parents {
+    is_leader(stated, renamed[at]) and is_equivalent(stated, renamed[at], parent)
+  } by {
+    unfold stand_for_parents(stated, category, parents)
+    prove is_parent(stated, category, parent)
+    broader_is_possible(stated, category, parent)
+  }
+
+  proof renamed_are_parents(stated, category, parents, renamed)
+  renamed.sorted()
+}
+
+pub proof fn broader_is_possible(stated: Definitions, narrow: TermId, broad: TermId) {
+  require is_possible(stated, narrow), stated.is_category(broad), is_under(stated, narrow, broad)
+
+  claim is_possible(stated, broad)
+}
+
+proof fn renamed_are_parents(
+  stated: Definitions,
+  category: TermId,
+  parents: [TermId],
+  renamed: [TermId],
+) {
+  require stand_for_parents(stated, category, parents), renamed.size == parents.size
+  require every at, parent in parents {
+    is_leader(stated, renamed[at]) and is_equivalent(stated, renamed[at], parent)
+  }
+
+  claim renamed.all_distinct(each => each) and lose_nothing(stated, category, renamed)
+  claim every other: TermId {
+    renamed.has(other) == (is_leader(stated, other) and is_parent(stated, category, other))
+  }
+
+  prove are_unrelated(stated, parents) and lose_nothing(stated, category, parents)
+  prove every parent in parents { is_parent(stated, category, parent) }
+  prove are_unrelated(stated, renamed)
+  prove lose_nothing(stated, category, renamed)
+  prove every at, other in renamed { is_parent(stated, category, other) } by {
+    prove is_parent(stated, category, parents[at])
+  }
+
+  prove every other: TermId {
+    if is_leader(stated, other) and is_parent(stated, category, other) { renamed.has(other) }
+  } by {
+    prove every below in renamed {
+      if is_under(stated, below, other) { below == other }
+    } by {
+      prove is_ancestor(stated, category, below)
+      prove is_under(stated, other, below)
+      prove is_equivalent(stated, below, other) and is_equivalent(stated, other, below)
+    }
+  }
+}
