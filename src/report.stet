@@ -1,35 +1,27 @@
-// Lays out the hierarchy, the equivalent categories and the impossible ones, in the order that the
-// categories were declared.
+// Words the hierarchy, the equivalent categories and the impossible ones.
 import ./definitions { Definitions }
-import ./grouping { Group, Grouping }
-import ./outline
+import ./hierarchy { Hierarchy }
+import ./outline { Row }
 import ./reasoner { Deductions }
 import ./terms { TermId }
 
 pub fn classification(deduced: Deductions) -> Text {
   stated = deduced.stated
-  Grouping { groups, impossible } = grouping.group(deduced)
-  duplicates = groups.filter_map((_, group) => {
-    if group.members.size > 1 { names(stated, group.members, " = ") } else { none }
-  })
-
+  found = Hierarchy.new(deduced)
   [
-    section("Hierarchy", tree(stated, groups)),
-    section("Equivalent categories", duplicates),
-    section("Impossible categories", impossible.map(category => stated.text(category))),
+    section("Hierarchy", found.rows.map(row => tree_line(found, row))),
+    section("Equivalent categories", found.duplicates().map(each => names(stated, each, " = "))),
+    section("Impossible categories", found.impossible.map(category => stated.text(category))),
   ].join("\n")
 }
 
-fn tree(stated: Definitions, groups: Map<TermId, Group>) -> List<Text> {
-  outline.rows(groups).map(row => {
-    indent = "  ".repeat(row.depth)
-    if row.is_repeat { return "{indent}{stated.text(row.leader)} (see above)" }
+fn tree_line(found: Hierarchy, row: Row) -> Text {
+  indent = "  ".repeat(row.depth)
+  if row.is_repeat { return "{indent}{found.stated.text(row.leader)} (see above)" }
 
-    group = groups[row.leader]
-    others = group.parents.filter(other => other != row.parent)
-    note = if others.is_empty() { "" } else { " (also under {names(stated, others, ", ")})" }
-    "{indent}{names(stated, group.members, " = ")}{note}"
-  })
+  others = found.other_parents(row)
+  note = if others.is_empty() { "" } else { " (also under {names(found.stated, others, ", ")})" }
+  "{indent}{names(found.stated, found.members(row), " = ")}{note}"
 }
 
 fn names(stated: Definitions, categories: [TermId], separator: Str) -> Text {
