@@ -1,6 +1,7 @@
 // Decides what `explain` says, before any of it is worded.
 import ./definitions { Definitions }
 import ./meaning { follows }
+import ./numbering { is_goal }
 import ./placement { is_ancestor, is_under }
 import ./reasoner { Deductions, known_is_exact }
 import ./terms { TermId }
@@ -29,12 +30,8 @@ pub spec fn is_right(stated: Definitions, finding: Finding) -> Bool {
 // Whether there's a derivation to print, if the finding needs one.
 pub spec fn is_backed(deduced: Deductions, finding: Finding) -> Bool {
   match finding {
-    :falls_under(narrow, broad) => {
-      narrow != broad
-        and deduced.stated.is_category(broad)
-        and deduced.known.has(:under(narrow, broad))
-    }
-    :impossible(category) => deduced.known.has(:impossible(category))
+    :falls_under(narrow, broad) => is_goal(deduced, :under(narrow, broad))
+    :impossible(category) => is_goal(deduced, :impossible(category))
     :itself(_) | :does_not_follow(_, _) | :unplaced(_) => true
   }
 }

@@ -1,18 +1,22 @@
 // Words derivations for an editor, as numbered steps that cite each other and the file's lines.
-import ./answer { Finding }
-import ./definitions { Definitions, Implication, Inclusion, LineNumber }
-import ./derivation
-import ./inference { Fact, Step }
+import ./answer { Finding, is_backed }
+import ./definitions { Definitions, LineNumber }
+import ./inference { Fact }
+import ./numbering { is_goal }
 import ./reasoner { Deductions }
 
 // `source` is the file's lines.
 pub data Explainer { deduced: read Deductions, source: [Str] }
 
 pub fn Explainer.text(self, findings: [Finding]) -> Text {
+  proved require every finding in findings { is_backed(@deduced, finding) }
+
   findings.map(finding => @paragraph(finding)).join("\n")
 }
 
 fn Explainer.paragraph(self, finding: Finding) -> Text {
+  proved require is_backed(@deduced, finding)
+
   stated = @deduced.stated
   match finding {
     :itself(category) => "{stated.text(category)} falls under itself, as every category does.\n"
@@ -31,67 +35,22 @@ fn Explainer.paragraph(self, finding: Finding) -> Text {
 }
 
 fn Explainer.why(self, goal: Fact) -> Text {
-  stated = @deduced.stated
-  steps = derivation.derive(@deduced, goal) else panic("only what was deduced is explained")
-  var text = "", shown = 0, numbers = Map<Fact, List<Int>>(), lines = Set<LineNumber>()
-  for step in steps {
-    if step is :joined(_, _, _, _) { continue }
-    cited = @citations(step, numbers)
-    if is_restatement(stated, step) {
-      numbers[step.conclusion()] = cited
-      continue
-    }
+  proved require is_goal(@deduced, goal)
 
-    shown += 1
-    numbers[step.conclusion()] = [shown]
-    line = line_of(stated, step)
-    if line is some(number) { lines.add(number) }
-    text.add("  {shown}. {sentence(stated, step.conclusion())}  ({reason(cited, line)})\n")
+  steps = numbering.steps_to(@deduced, goal)
+  var text = ""
+  for at, step in steps {
+    text.add(
+      "  {at + 1}. {sentence(@deduced.stated, step.fact)}  ({reason(step.cited, step.line)})\n"
+    )
   }
 
   text.add("  Definitions used:\n")
-  for line in lines.keys().sorted() {
+  for line in numbering.lines_cited(steps) {
     text.add("    line {line}: {quoted_line(@source[line - 1])}\n")
   }
 
   text
-}
-
-// Returns the numbers of the printed steps that give this one's premises. "A and B" isn't printed
-// when it only gathers what's already there, so its parts are cited in its place.
-fn Explainer.citations(self, step: Step, numbers: Map<Fact, List<Int>>) -> List<Int> {
-  var cited = List<Int>(), waiting = step.premises()
-  while waiting.pop() is some(fact) {
-    match numbers.get(fact) {
-      some(known) => cited.extend(known)
-      none => waiting.append(@deduced.known.step_for(fact).premises())
-    }
-  }
-
-  cited.sort()
-  cited.dedup()
-  cited
-}
-
-// Whether the step would tell a reader nothing that its premises don't plainly say.
-fn is_restatement(stated: Definitions, step: Step) -> Bool {
-  match step {
-    :itself(_) | :anything(_, _) | :unfolded(_, _, _, _) => true
-    :folded(_, _, target, kind, _) => target == kind
-    :split(_, _, part) => stated.terms.get(part) is some(:both(_, _))
-    else => false
-  }
-}
-
-fn line_of(stated: Definitions, step: Step) -> LineNumber? {
-  match step {
-    :stated(_, narrow, broad) => stated.inclusions[Inclusion { narrow, broad }]
-    :implied(_, narrow, _, broad) => stated.implications[Implication { narrow, broad }]
-    :chained(_, _, _, chain) => stated.chains[chain]
-    :excluded(_, _, _, line) => line
-    :itself(_) | :anything(_, _) | :nothing(_, _) | :impossible_part(_, _, _) => none
-    :split(_, _, _) | :joined(_, _, _, _) | :unfolded(_, _, _, _) | :folded(_, _, _, _, _) => none
-  }
 }
 
 fn sentence(stated: Definitions, fact: Fact) -> Text {

@@ -1,6 +1,6 @@
 // What the definitions mean, in terms of listings. This knows nothing of the rules of inference, so
 // it's the standard that they're held to.
-import ./definitions { Definitions }
+import ./definitions { Chain, Definitions, Exclusion, Implication, Inclusion, LineNumber }
 import ./inference { Fact }
 import ./terms { RelationId, TermId, Terms }
 
@@ -46,44 +46,38 @@ pub spec fn is_true(terms: Terms, world: World, fact: Fact) -> Bool {
   }
 }
 
-pub spec fn keeps_inclusions(stated: Definitions, world: World) -> Bool {
-  every rule, _ in stated.inclusions {
-    is_true(stated.terms, world, :under(rule.narrow, rule.broad))
-  }
+pub spec fn keeps_inclusion(terms: Terms, world: World, rule: Inclusion) -> Bool {
+  is_true(terms, world, :under(rule.narrow, rule.broad))
 }
 
-pub spec fn keeps_exclusions(stated: Definitions, world: World) -> Bool {
-  every first in stated.exclusions {
-    every second in stated.exclusions {
-      every listing in world.listings {
-        if first.line == second.line and first.kind != second.kind {
-          not (fits(stated.terms, world, listing, first.kind)
-            and fits(stated.terms, world, listing, second.kind))
-        }
-      }
+pub spec fn keeps_exclusion(
+  terms: Terms,
+  world: World,
+  first: Exclusion,
+  second: Exclusion,
+) -> Bool {
+  every listing in world.listings {
+    if first.line == second.line and first.kind != second.kind {
+      not (fits(terms, world, listing, first.kind) and fits(terms, world, listing, second.kind))
     }
   }
 }
 
-pub spec fn keeps_implications(stated: Definitions, world: World) -> Bool {
-  every rule, _ in stated.implications {
-    every from in world.listings {
+pub spec fn keeps_implication(world: World, rule: Implication) -> Bool {
+  every from in world.listings {
+    every to in world.listings {
+      if world.links.has((from, rule.narrow, to)) { world.links.has((from, rule.broad, to)) }
+    }
+  }
+}
+
+pub spec fn keeps_chain(world: World, chain: Chain) -> Bool {
+  every from in world.listings {
+    every middle in world.listings {
       every to in world.listings {
-        if world.links.has((from, rule.narrow, to)) { world.links.has((from, rule.broad, to)) }
-      }
-    }
-  }
-}
-
-pub spec fn keeps_chains(stated: Definitions, world: World) -> Bool {
-  every chain, _ in stated.chains {
-    every from in world.listings {
-      every middle in world.listings {
-        every to in world.listings {
-          if world.links.has((from, chain.first, middle))
-              and world.links.has((middle, chain.second, to)) {
-            world.links.has((from, chain.whole, to))
-          }
+        if world.links.has((from, chain.first, middle))
+            and world.links.has((middle, chain.second, to)) {
+          world.links.has((from, chain.whole, to))
         }
       }
     }
@@ -91,10 +85,24 @@ pub spec fn keeps_chains(stated: Definitions, world: World) -> Bool {
 }
 
 pub spec fn satisfies(stated: Definitions, world: World) -> Bool {
-  keeps_inclusions(stated, world)
-    and keeps_exclusions(stated, world)
-    and keeps_implications(stated, world)
-    and keeps_chains(stated, world)
+  (every rule, _ in stated.inclusions { keeps_inclusion(stated.terms, world, rule) })
+    and (every rule, _ in stated.implications { keeps_implication(world, rule) })
+    and (every chain, _ in stated.chains { keeps_chain(world, chain) })
+    and every first in stated.exclusions {
+      every second in stated.exclusions { keeps_exclusion(stated.terms, world, first, second) }
+    }
+}
+
+// Whether the world obeys this one line, if there is one, whatever it does about the others.
+pub spec fn keeps_line(stated: Definitions, world: World, line: LineNumber?) -> Bool {
+  (every rule, at in stated.inclusions { at != line or keeps_inclusion(stated.terms, world, rule) })
+    and (every rule, at in stated.implications { at != line or keeps_implication(world, rule) })
+    and (every chain, at in stated.chains { at != line or keeps_chain(world, chain) })
+    and every first in stated.exclusions {
+      every second in stated.exclusions {
+        first.line != line or keeps_exclusion(stated.terms, world, first, second)
+      }
+    }
 }
 
 // A fact follows if it's true however the market turns out, as long as the definitions hold. So
