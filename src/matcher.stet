@@ -89,8 +89,9 @@ pub spec fn are_all_from(stated: Definitions, known: Facts, fact: Fact, steps: [
   }
 }
 
+// No step that's found here takes up a new subject.
 pub spec fn are_ready(stated: Definitions, known: Facts, steps: [Step]) -> Bool {
-  every step in steps { is_ready(stated, known, step) }
+  every step in steps { is_ready(stated, known, step) and step is not :itself(_) }
 }
 
 pub fn Matcher.steps_from(self, known: Facts, fact: Fact) -> List<Step> {

@@ -1,14 +1,19 @@
 // Applies the rules to the definitions until nothing new follows.
+import ./bounds { are_within, facts_are_few, is_within, most_facts, step_stays_within, terms_in }
 import ./definitions { Definitions }
-import ./facts { Facts, has_subjects, is_closed }
+import ./facts { Facts, has_subjects, is_closed, is_ready }
 import ./inference { Fact, Step, derivation_grows, is_allowed, is_concluded, is_derivation }
-import ./matcher { Matcher, are_ready }
+import ./matcher { Matcher }
 import ./terms { TermId }
 
 pub fn saturate(stated: Definitions) -> Facts {
   // Every fact traces back to the definitions.
   claim is_derivation(stated, result.steps)
   claim has_subjects(stated, result) and is_closed(stated, result)
+
+  // It ends because it runs out of facts to deduce, and not by filling the memory.
+  claim terminates
+  claim result.steps.size <= most_facts(stated)
 
   matcher = Matcher.new(stated)
   waiting = subjects(stated)
@@ -18,10 +23,12 @@ pub fn saturate(stated: Definitions) -> Facts {
   for at, subject in waiting {
     invariant is_derivation(stated, known.steps) and is_done(stated, known, known.steps.size)
     invariant every earlier in waiting[..at] { known.has(:under(earlier, earlier)) }
+    invariant are_within(stated, known.steps)
 
     take_up(matcher, edit known, subject)
   }
 
+  proof facts_are_few(stated, known)
   known
 }
 
@@ -34,6 +41,8 @@ fn subjects(stated: Definitions) -> List<TermId> {
     }
   }
 
+  claim every subject in result { stated.terms.get(subject) is not none }
+
   stated.terms.ids().filter_map(id => match stated.terms.get(id) {
     some(:category(_)) => id
     some(:related(_, kind)) => kind
@@ -45,28 +54,39 @@ fn subjects(stated: Definitions) -> List<TermId> {
 fn take_up(matcher: Matcher, edit known: Facts, subject: TermId) {
   proved require is_derivation(matcher.stated, known.steps)
   proved require is_done(matcher.stated, known, known.steps.size)
+  proved require are_within(matcher.stated, known.steps) and terms_in(matcher.stated).has(subject)
 
-  claim is_derivation(matcher.stated, known.steps)
+  claim terminates
+  claim is_derivation(matcher.stated, known.steps) and are_within(matcher.stated, known.steps)
   claim is_done(matcher.stated, known, known.steps.size)
   claim keeps_facts(old known, known) and known.has(:under(subject, subject))
 
   var done = known.steps.size
   record(matcher.stated, edit known, [:itself(subject)])
   while done < known.steps.size {
+    invariant are_within(matcher.stated, known.steps)
+    decreases most_facts(matcher.stated) - done
+
+    proof facts_are_few(matcher.stated, known)
     draw_consequences(matcher, edit known, done)
     done += 1
   }
 }
 
 fn draw_consequences(matcher: Matcher, edit known: Facts, done: Size) {
-  proved require done < known.steps.size
+  proved require done < known.steps.size and are_within(matcher.stated, known.steps)
   proved require is_derivation(matcher.stated, known.steps) and is_done(matcher.stated, known, done)
 
   claim is_derivation(matcher.stated, known.steps) and is_done(matcher.stated, known, done + 1)
   claim keeps_facts(old known, known) and done < known.steps.size
+  claim are_within(matcher.stated, known.steps)
 
   fact = known.steps[done].conclusion()
   next = matcher.steps_from(known, fact)
+  prove every step in next { is_within(matcher.stated, step.conclusion()) } by {
+    step_stays_within(matcher.stated, known, step)
+  }
+
   spec before = known
   record(matcher.stated, edit known, next)
 
@@ -85,11 +105,13 @@ fn draw_consequences(matcher: Matcher, edit known: Facts, done: Size) {
 }
 
 fn record(stated: Definitions, edit known: Facts, steps: [Step]) {
-  proved require is_derivation(stated, known.steps) and are_ready(stated, known, steps)
+  proved require is_derivation(stated, known.steps)
+  proved require every step in steps { is_ready(stated, known, step) }
 
   claim is_derivation(stated, known.steps)
   claim (old known).steps.is_prefix_of(known.steps) and keeps_facts(old known, known)
   claim every step in steps { known.has(step.conclusion()) }
+  claim every step in known.steps { (old known).steps.has(step) or steps.has(step) }
 
   for step in steps {
     proof derivation_grows(stated, known.steps, step)
