@@ -40,6 +40,7 @@ pub fn about_placement(deduced: Deductions, narrow: TermId, broad: TermId) -> Li
   require deduced.stated.is_category(narrow), deduced.stated.is_category(broad)
 
   spec stated = deduced.stated
+  claim terminates
   claim every finding in result { is_right(stated, finding) and is_backed(deduced, finding) }
 
   // It says that the placement doesn't follow exactly when it doesn't.
@@ -75,6 +76,7 @@ pub fn about_category(deduced: Deductions, category: TermId) -> List<Finding> {
 
   spec stated = deduced.stated
   spec is_possible = not follows(stated, :impossible(category))
+  claim terminates
   claim every finding in result { is_right(stated, finding) and is_backed(deduced, finding) }
   claim not result.is_empty() and not result.any(finding => finding is :does_not_follow(_, _))
   claim if not is_possible { result == [Finding.impossible(category)] }

@@ -32,6 +32,8 @@ pub fn Definitions.is_category(self, id: TermId) -> Bool { @terms.get(id) is som
 pub fn Definitions.categories(self) -> List<TermId> { @terms.ids().filter(id => @is_category(id)) }
 
 pub fn Definitions.find_category(self, name: Str) -> TermId? {
+  claim terminates
+
   key = tokens.name_key(name)
   @categories().first_where(id => {
     @terms.get(id) is some(:category(declared)) and tokens.name_key(declared) == key
@@ -44,6 +46,8 @@ pub fn Definitions.relation_text(self, relation: RelationId) -> Text {
 
 // Returns the term as it would be written in a file.
 pub fn Definitions.text(self, id: TermId) -> Text {
+  decreases (Int(id), 0)
+
   match @term(id) {
     :anything => "anything"
     :nothing => "nothing"
@@ -54,6 +58,8 @@ pub fn Definitions.text(self, id: TermId) -> Text {
 }
 
 pub fn Definitions.related_text(self, relation: RelationId, kind: TermId) -> Text {
+  decreases (Int(kind), 2)
+
   "{@relation_text(relation)} some {@part_text(kind)}"
 }
 
@@ -63,13 +69,22 @@ pub fn Definitions.predicate_text(self, id: TermId) -> Text {
 }
 
 pub fn Definitions.part_text(self, id: TermId) -> Text {
+  decreases (Int(id), 1)
+
   if @term(id) is :both(_, _) { "({@text(id)})" } else { @text(id) }
 }
 
 // "A and B and C" nests to the left, as deep as it's long, so this doesn't recurse.
 fn Definitions.joined_parts(self, id: TermId) -> List<TermId> {
+  claim if @terms.get(id) is some(:both(_, _)) {
+    every part in result { part < id }
+  }
+
   var parts = List<TermId>(), rest = id
   while @term(rest) is :both(left, right) {
+    invariant rest <= id and every part in parts { part < id }
+    decreases Int(rest)
+
     parts.push(right)
     rest = left
   }

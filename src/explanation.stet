@@ -11,6 +11,8 @@ pub data Explainer { deduced: read Deductions, source: [Str] }
 pub fn Explainer.text(self, findings: [Finding]) -> Text {
   proved require every finding in findings { is_backed(@deduced, finding) }
 
+  claim terminates
+
   findings.map(finding => @paragraph(finding)).join("\n")
 }
 

@@ -57,6 +57,15 @@ pub fn Facts.step_for(self, fact: Fact) -> Step {
   @steps[@positions[fact]]
 }
 
+// Where the fact's step is among the steps.
+pub spec fn Facts.position(self, fact: Fact) -> Int {
+  claim result >= 0
+  claim if @has(fact) { result < @steps.size and @steps[result].conclusion() == fact }
+  claim every at, step in @steps { step.conclusion() != fact or at == result }
+
+  @positions.get(fact) else 0
+}
+
 // Returns all that the subject is known to fall under.
 pub fn Facts.kinds_of(self, subject: TermId) -> [TermId] {
   claim every kind: TermId { result.has(kind) == @has(:under(subject, kind)) }

@@ -141,6 +141,8 @@ fn citations(
       }
     }
 
+    decreases waiting.sum(each => weight(terms, each))
+
     match numbers.get(fact) {
       some(known) => cited.extend(known)
       none => waiting.append(halves(terms, fact))
@@ -153,6 +155,7 @@ fn citations(
 }
 
 fn halves(terms: Terms, fact: Fact) -> List<Fact> {
+  claim result.sum(half => weight(terms, half)) < weight(terms, fact)
   claim every world: World {
     if all_hold(terms, world, result) { is_true(terms, world, fact) }
   }
@@ -162,6 +165,18 @@ fn halves(terms: Terms, fact: Fact) -> List<Fact> {
   }
 
   panic("every other premise has its numbers")
+}
+
+// How many times `citations` could have to look at the fact and its halves.
+spec fn weight(terms: Terms, fact: Fact) -> Int {
+  decreases if fact is :under(_, kind) { Int(kind) } else { 0 }
+  claim result >= 1
+
+  if fact is :under(subject, kind) and terms.get(kind) is some(:both(left, right)) {
+    1 + weight(terms, :under(subject, left)) + weight(terms, :under(subject, right))
+  } else {
+    1
+  }
 }
 
 spec fn all_hold(terms: Terms, world: World, facts: [Fact]) -> Bool {

@@ -85,8 +85,12 @@ pub fn rows(groups: Map<TermId, Group>) -> List<Row> {
       }
     }
 
+    decreases (count_unshown(groups.keys(), shown), waiting.size)
+
     Branch { leader, parent, depth } = branch
+    spec shown_before = shown
     row = Row { leader, parent, depth, is_repeat: not shown.add(leader) }
+    proof fewer_are_unshown(groups.keys(), shown_before, shown, leader)
     proof row_keeps_indentation(done, waiting, row)
     proof row_marks_repeat(done, row)
     _ = waiting.pop()
@@ -188,4 +192,24 @@ proof fn row_marks_repeat(done: [Row], row: Row) {
   require marks_repeats(done), row.is_repeat == is_shown(done, row.leader)
 
   claim marks_repeats(done + [row])
+}
+
+spec fn count_unshown(leaders: [TermId], shown: Set<TermId>) -> Int {
+  leaders.count(leader => not shown.has(leader))
+}
+
+proof fn fewer_are_unshown(
+  leaders: [TermId],
+  before: Set<TermId>,
+  after: Set<TermId>,
+  added: TermId,
+) {
+  require every leader: TermId { after.has(leader) == (before.has(leader) or leader == added) }
+
+  claim count_unshown(leaders, after) + Int(leaders.has(added) and not before.has(added))
+    <= count_unshown(leaders, before)
+
+  if not leaders.is_empty() {
+    fewer_are_unshown(leaders[..leaders.size - 1], before, after, added)
+  }
 }

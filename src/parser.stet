@@ -24,6 +24,8 @@ type Parser {
 }
 
 pub fn parse(text: Str) -> Definitions {
+  claim terminates
+
   var parser = Parser {}, mistakes = List<LineMistake>()
   lines = text.lines()
 
@@ -72,7 +74,11 @@ fn Parser.read_statement(edit self, edit line: Line) {
     @read_excluded_kind(edit line)
     line.read(:comma, "a comma and another kind")
     @read_excluded_kind(edit line)
-    while line.eat(:comma) { @read_excluded_kind(edit line) }
+    while line.eat(:comma) {
+      decreases line.rest.size
+
+      @read_excluded_kind(edit line)
+    }
   } else if line.eat(:keyword(:transitive)) {
     relation = @read_relation(edit line)
     chain = Chain { first: relation, second: relation, whole: relation }
@@ -98,6 +104,8 @@ fn Parser.read_category(edit self, edit line: Line) {
 }
 
 fn Parser.read_excluded_kind(edit self, edit line: Line) {
+  claim line.rest.size <= old line.rest.size
+
   column = line.column()
   kind = @read_description(edit line)
   if not @stated.exclusions.add(Exclusion { line: line.number, kind }) {
@@ -129,8 +137,12 @@ fn Parser.include(edit self, narrow: TermId, broad: TermId, line: LineNumber) {
 }
 
 fn Parser.read_description(edit self, edit line: Line) -> TermId {
+  claim line.rest.size <= old line.rest.size
+
   var whole = @read_part(edit line)
   while line.eat(:keyword(:also)) {
+    decreases line.rest.size
+
     next = @read_part(edit line)
     whole = @stated.terms.add(:both(whole, next))
   }
@@ -140,6 +152,7 @@ fn Parser.read_description(edit self, edit line: Line) -> TermId {
 
 fn Parser.read_part(edit self, edit line: Line) -> TermId {
   max_depth max_nesting + 1  // The innermost name takes a call too.
+  claim line.rest.size <= old line.rest.size
 
   if line.eat(:keyword(:anything)) { return @stated.terms.add(:anything) }
   if line.eat(:keyword(:nothing)) { return @stated.terms.add(:nothing) }

@@ -14,6 +14,7 @@ pub type Deductions { pub readonly stated: Definitions, pub readonly known: Fact
 
 pub fn deduce(take stated: Definitions) -> Deductions {
   claim identical(result.stated, old stated)
+  claim terminates
 
   known = saturation.saturate(stated)
   Deductions { stated, known }

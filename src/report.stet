@@ -6,6 +6,8 @@ import ./reasoner { Deductions }
 import ./terms { TermId }
 
 pub fn classification(deduced: Deductions) -> Text {
+  claim terminates
+
   stated = deduced.stated
   found = Hierarchy.new(deduced)
   [

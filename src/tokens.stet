@@ -85,6 +85,8 @@ pub fn before_mistake(line: Str) -> List<Token> {
 fn add_tokens(edit found: List<Located>, line: Str) {
   var rest = line, column = 1
   while rest.chars.first() is some(c) and not starts_comment(c) {
+    decreases rest.size
+
     var size = c.utf8_size()
     if punctuation(c) is some(token) {
       found.push(Located { token, column })
