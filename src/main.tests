@@ -67,6 +67,15 @@ test "explain exits with 0 for a derivation, and with 1 if there's none" with sc
   })
 }
 
+test "explain takes a name with or without the quotes that it's printed in" with scenarios {
+  with_tool(() => {
+    write_file("quoted", `category "some"`)
+    expect run_command("explain quoted {each("some", `'"some"'`)}") == CommandResult {
+      stdout: "The definitions don't place \"some\" under any other category.\n",
+    }
+  })
+}
+
 test "explain exits with 0 for an impossible category, whatever it's asked" with scenarios {
   with_tool(() => {
     write_file("clash", "{kits}\nexclusive Body, Lens\ncategory Odd is Body and Zoom")
@@ -139,7 +148,11 @@ test "damaged input doesn't crash or hang the program" (position: u16, new_byte:
   index = Int(position) % input.size
   if new_byte is some(byte) { input[index] = byte } else { input.truncate(index) }
   _ = tasks.isolated(limits: tasks.Limits { cpu: :total(1s), memory: 1 << 28 }, () => {
-    stated = parser.parse(input.utf8_lossy()) catch _ { return 0 }
-    report.classification(reasoner.deduce(stated)).size
+    source = input.utf8_lossy()
+    stated = parser.parse(source) catch _ { return 0 }
+    deduced = reasoner.deduce(stated)
+    explainer = Explainer { deduced, source: source.lines() }
+    answers = deduced.stated.categories().map(each => answer.about_category(deduced, each))
+    report.classification(deduced).size + answers.sum(findings => explainer.text(findings).size)
   })
 }

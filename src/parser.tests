@@ -44,6 +44,11 @@ test "a name is the same in any width or case, and is printed as it was declared
   ) == [`3: "CD case" < バッグ`]
 }
 
+test "a category and a relation may share a name" {
+  expect inclusions_in("relation case\ncategory Case\ncategory Kit CASE some case")
+    == ["3: Kit < case some Case"]
+}
+
 test "each line's mistake is reported" {
   lines = [
     "every A is Lense",

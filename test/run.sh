@@ -25,5 +25,16 @@ expect_text out '    ズーム'
 expect_exit 2 "$PROGRAM" classify missing
 expect_text err 'no such file or folder'
 
+expect_exit 0 "$PROGRAM" explain in ズーム レンズ
+expect_exit 1 "$PROGRAM" explain in レンズ ズーム
+
+# Lost output isn't mistaken for an answer, of either sort.
+if [ -c /dev/full ]; then
+  for arguments in "classify in" "explain in レンズ ズーム"; do
+    expect_exit 3 sh -c "\"\$PROGRAM\" $arguments > /dev/full"
+    expect_text err 'the output is incomplete'
+  done
+fi
+
 expect_exit 0 "$PROGRAM" --help
 expect_text out usage
