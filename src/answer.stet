@@ -1,5 +1,6 @@
 // Decides what `explain` says, before any of it is worded.
 import ./definitions { Definitions }
+import ./grouping { is_parent }
 import ./meaning { follows }
 import ./numbering { is_goal }
 import ./placement { is_ancestor, is_under }
@@ -92,7 +93,13 @@ pub fn about_category(deduced: Deductions, category: TermId) -> List<Finding> {
     }
   }
 
-  // Each broader category is at or above a parent that's derived.
+  // The broader categories that are derived are direct parents, and each other one is above them.
+  claim every broad: TermId {
+    if result.has(:falls_under(category, broad)) and is_ancestor(stated, category, broad) {
+      is_parent(stated, category, broad)
+    }
+  }
+
   claim every other: TermId {
     if is_possible and is_ancestor(stated, category, other) {
       any parent: TermId {
@@ -108,6 +115,9 @@ pub fn about_category(deduced: Deductions, category: TermId) -> List<Finding> {
 
   others = equivalents.filter(other => other != category)
   if parents.is_empty() and others.is_empty() { return [:unplaced(category)] }
+
+  // This only makes the proof quicker.
+  prove every parent in parents { is_parent(stated, category, parent) }
 
   prove every parent in parents { is_backed(deduced, :falls_under(category, parent)) } by {
     known_is_exact(deduced, category, parent)
