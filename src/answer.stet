@@ -57,7 +57,6 @@ pub fn about_placement(deduced: Deductions, narrow: TermId, broad: TermId) -> Li
     result == [if narrow == broad { Finding.itself(narrow) } else { :falls_under(narrow, broad) }]
   }
 
-  proof known_is_exact(deduced, narrow, broad)
   if not deduced.falls_under(narrow, broad) { return [:does_not_follow(narrow, broad)] }
 
   var findings = List<Finding>()

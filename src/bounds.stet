@@ -61,11 +61,7 @@ spec fn is_made_of(terms: [TermId], relations: [RelationId], fact: Fact) -> Bool
 pub proof fn step_stays_within(stated: Definitions, known: Facts, step: Step) {
   require are_within(stated, known.steps), is_ready(stated, known, step), step is not :itself(_)
 
-  claim is_within(stated, step.conclusion()) by { cases step }
-
-  prove every premise in step.premises() { is_within(stated, premise) }
-  prove is_within(stated, step.premises()[0])
-  prove if step.premises().size > 1 { is_within(stated, step.premises()[1]) }
+  claim is_within(stated, step.conclusion())
 }
 
 pub proof fn facts_are_few(stated: Definitions, known: Facts) {

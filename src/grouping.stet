@@ -180,14 +180,6 @@ fn leaders_of(
   claim are_parents(stated, category, result)
 
   renamed = parents.map(parent => leaders[parent])
-  prove every at, parent in parents {
-    is_leader(stated, renamed[at]) and is_equivalent(stated, renamed[at], parent)
-  } by {
-    unfold stand_for_parents(stated, category, parents)
-    prove is_parent(stated, category, parent)
-    broader_is_possible(stated, category, parent)
-  }
-
   proof renamed_are_parents(stated, category, parents, renamed)
   renamed.sorted()
 }
@@ -212,25 +204,5 @@ proof fn renamed_are_parents(
   claim renamed.all_distinct(each => each) and lose_nothing(stated, category, renamed)
   claim every other: TermId {
     renamed.has(other) == (is_leader(stated, other) and is_parent(stated, category, other))
-  }
-
-  prove are_unrelated(stated, parents) and lose_nothing(stated, category, parents)
-  prove every parent in parents { is_parent(stated, category, parent) }
-  prove are_unrelated(stated, renamed)
-  prove lose_nothing(stated, category, renamed)
-  prove every at, other in renamed { is_parent(stated, category, other) } by {
-    prove is_parent(stated, category, parents[at])
-  }
-
-  prove every other: TermId {
-    if is_leader(stated, other) and is_parent(stated, category, other) { renamed.has(other) }
-  } by {
-    prove every below in renamed {
-      if is_under(stated, below, other) { below == other }
-    } by {
-      prove is_ancestor(stated, category, below)
-      prove is_under(stated, other, below)
-      prove is_equivalent(stated, below, other) and is_equivalent(stated, other, below)
-    }
   }
 }

@@ -47,7 +47,6 @@ pub fn Hierarchy.new(deduced: Deductions) -> Hierarchy {
 pub fn Hierarchy.members(self, row: Row) -> [TermId] {
   claim if @rows.has(row) { are_members(@stated, row.leader, result) }
 
-  prove if @rows.has(row) { has_row(@rows, row.leader, row.parent) }
   @groups[row.leader].members
 }
 
@@ -114,17 +113,6 @@ pub proof fn is_listed_once(hierarchy: Hierarchy, category: TermId) {
     grouping.broader_is_possible(stated, row.leader, category)
   }
 
-  prove every first in rows {
-    every second in rows {
-      if names(hierarchy, first, category) and names(hierarchy, second, category) {
-        first.leader == second.leader
-      }
-    }
-  } by {
-    prove is_equivalent(stated, first.leader, second.leader)
-    prove is_equivalent(stated, second.leader, first.leader)
-  }
-
   if is_possible(stated, category) {
     has_a_leader(stated, category)
     prove every leader: TermId {
@@ -137,8 +125,6 @@ pub proof fn is_listed_once(hierarchy: Hierarchy, category: TermId) {
         prove has_row(rows, leader, parents[0])
       }
     }
-
-    prove any row in rows { names(hierarchy, row, category) }
   }
 }
 
@@ -154,7 +140,6 @@ proof fn has_a_leader(stated: Definitions, category: TermId) {
     is_leader(stated, leader) and is_equivalent(stated, leader, category)
   }
 
-  prove is_equivalent(stated, category, category)
   prove every other: TermId {
     if is_equivalent(stated, category, other) and other < category {
       any leader: TermId {
@@ -162,7 +147,6 @@ proof fn has_a_leader(stated: Definitions, category: TermId) {
       }
     }
   } by {
-    grouping.broader_is_possible(stated, category, other)
     has_a_leader(stated, other)
   }
 }
@@ -230,22 +214,10 @@ proof fn is_reached(stated: Definitions, groups: Map<TermId, Group>, rows: [Row]
     prove is_child(groups, leader, none)
   } else {
     prove is_child(groups, leader, parents[0])
-    fewer_are_above(stated, groups.keys(), leader, parents[0])
     is_reached(stated, groups, rows, parents[0])
   }
 }
 
 spec fn count_above(stated: Definitions, categories: [TermId], category: TermId) -> Int {
   categories.count(other => is_ancestor(stated, category, other))
-}
-
-proof fn fewer_are_above(stated: Definitions, categories: [TermId], narrow: TermId, broad: TermId) {
-  require is_ancestor(stated, narrow, broad)
-
-  claim count_above(stated, categories, broad) + Int(categories.has(broad))
-    <= count_above(stated, categories, narrow)
-
-  if not categories.is_empty() {
-    fewer_are_above(stated, categories[..categories.size - 1], narrow, broad)
-  }
 }

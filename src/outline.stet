@@ -73,6 +73,7 @@ pub fn rows(groups: Map<TermId, Group>) -> List<Row> {
   var done = List<Row>(), shown = Set<TermId>(), waiting = List<Branch>()
   add_branches(edit waiting, children.get(none), none, 0)
   while waiting.last() is some(branch) {
+    // The rows so far are right, and each child of one is either done or waiting.
     invariant is_indented(done) and marks_repeats(done) and can_follow(done, waiting)
     invariant every row in done { is_child(groups, row.leader, row.parent) }
     invariant every each in waiting { is_child(groups, each.leader, each.parent) }
@@ -183,9 +184,6 @@ proof fn row_keeps_indentation(done: [Row], waiting: [Branch], row: Row) {
 
   claim is_indented(done + [row]) and can_follow(done + [row], waiting[..waiting.size - 1])
   claim row.is_repeat or hangs_from(done + [row], row.depth + 1, row.leader)
-
-  prove (done + [row])[..done.size] == done
-  prove every at in 0..done.size { (done + [row])[..at] == done[..at] }
 }
 
 proof fn row_marks_repeat(done: [Row], row: Row) {

@@ -23,7 +23,6 @@ pub fn saturate(stated: Definitions) -> Facts {
   for at, subject in waiting {
     invariant is_derivation(stated, known.steps) and is_done(stated, known, known.steps.size)
     invariant every earlier in waiting[..at] { known.has(:under(earlier, earlier)) }
-    invariant are_within(stated, known.steps)
 
     take_up(matcher, edit known, subject)
   }
