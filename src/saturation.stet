@@ -13,7 +13,7 @@ pub fn saturate(stated: Definitions) -> Facts {
 
   // It ends because it runs out of facts to deduce, and not by filling the memory.
   claim terminates
-  claim result.steps.size <= most_facts(stated)
+  claim are_within(stated, result.steps) and result.steps.size <= most_facts(stated)
 
   matcher = Matcher.new(stated)
   waiting = subjects(stated)
