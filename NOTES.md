@@ -24,6 +24,9 @@ SPEC.md is a brief, so these were decided here. The owner may want them otherwis
 5. A category that falls under two kinds that exclude each other is always marked impossible.
 6. Two categories are reported as equivalent exactly when each falls under the other, and something
    could belong to them.
+7. Every declared category is in the report, either in the hierarchy or as impossible, never both.
+8. `explain` says that a placement doesn't follow, and exits with 1, exactly when it doesn't follow.
+9. Applying the rules always comes to an end, even if the definitions are circular.
 
 ## Other rules
 - Names that differ only in case, in width (ｶﾒﾗ and カメラ) or in invisible characters are the same

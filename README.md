@@ -56,22 +56,53 @@ script. Quote one that has spaces or is a keyword, as in `"Kit lens lot"`.
 
 ## What's proved
 Here, something *follows* if it's true of every set of listings that obeys the definitions
-(src/meaning.stet). These hold for any definitions, once they've been read:
+(src/meaning.stet). These hold for any definitions, once they've been read.
 
+**Deducing** (src/reasoner.stet, placement.stet, saturation.stet)
 - One category is found to fall under another exactly when that follows. So a missing fact is never
   treated as false, and no placement is missed.
 - A category is marked impossible exactly when it follows that nothing belongs to it. One that falls
   under two kinds that exclude each other always is.
-- A possible category's equivalents are exactly the categories that it falls under and that fall
-  under it.
-- Each parent that's found is direct, and every strictly broader category is at or above one of them.
-- The derivation of a deduced fact ends in that fact, and each of its steps uses only the stated
-  definitions and earlier steps.
+- Applying the rules ends. No fact is deduced twice, and each is made of descriptions and relations
+  that are in the definitions, which limits how many there can be (src/bounds.stet).
+
+**The report,** as far as its rows and lists, before they're worded (src/hierarchy.stet)
+- Every category is either listed as impossible or named in full on exactly one row of the tree,
+  and never both.
+- The names that share a place are exactly those that fall under each other, in the order of
+  declaration. Two categories are on one line of "Equivalent categories" exactly when they're
+  possible and each falls under the other.
+- A place is under each of its direct parents and nowhere else, and is at the top only if nothing is
+  broader. Every broader category is at or above one of those parents.
+- Each row is indented one level below its parent's, "also under" has just its other direct parents,
+  and "see above" is on every row of a place but its first.
+
+**What `explain` answers,** before it's worded (src/answer.stet, numbering.stet, main.stet)
+- Each thing that it says is true. It says that a placement doesn't follow exactly when it doesn't.
+  Once it has printed an answer, the exit code is 1 in that case and otherwise 0.
+- It always says so if the category is impossible. For a possible one, it derives the placement that
+  was asked about if that follows, unless it's under itself. Given only the category, it derives the
+  direct parents, and each equivalent in both directions.
+- Each numbered step cites only earlier ones, and follows from just those and the line that it
+  cites. The last step is the fact that was to be derived, and the lines under "Definitions used"
+  are just the cited ones.
+
+Parsing the text, working out the report or an answer, and wording it are also proved to end.
 
 ## What's only tested
-Reading the file, gathering the placements into the printed report, wording a derivation, the command
-line, and that the program finishes. On random catalogs, the printed report is compared with a plain
-model's, and each printed step is checked to follow from just what it cites.
+- **Reading the file:** that the definitions, their line numbers and the names on the command line
+  are read as they were meant, and the limit on nesting.
+- **Wording:** turning rows, findings and steps into text, including each derivation's heading. On
+  random catalogs, the whole report is compared with a plain model's. That model also reads the
+  printed derivations back, and judges each step, the last step against the heading, and the quoted
+  lines.
+- **Order and repeats:** that the tree's rows and the lines of equivalents follow the order of
+  declaration, that none of them is printed twice, and that a derivation has no spare step.
+- **The command line:** its arguments, that the worded answer is what's printed, the exit code of
+  `classify`, and the codes 2 and 3.
+- **That it doesn't crash.** The proofs are about runs that return. Some lookups are checked at run
+  time, such as that each premise of a printed step has been numbered, and would panic on a bug.
+- **Time and memory.**
 
 A generated catalog of 20,000 categories took under a second, and one of 200,000 took 4 s and
 300 MB. Time and memory grow with the square of the hierarchy's depth, and time with the cube of the
