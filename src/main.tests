@@ -123,6 +123,14 @@ test "a file with mistakes gets no answer, and each one is reported" with scenar
   })
 }
 
+test "a file whose lines end in a bare CR is refused, and not read as one comment" with scenarios {
+  with_tool(() => {
+    write_file("cr", "# 本\rcategory Book\rcategory Comic is Book\r")
+    expect run_command(each("classify cr", "explain cr Comic Book"))
+      == refusal("cr:1:4: a line has to end in LF or CR LF, but this one ends in U+000D")
+  })
+}
+
 test "a file that can't be read, and a wrong command line" with scenarios {
   with_tool(() => {
     write_file("shift_jis", [0x96, 0x7b])
