@@ -109,3 +109,33 @@ test "the printed report is just the model's on tangled hierarchies" {
   expect lines.count(line => line.contains("(also under") and line.contains(", ")) > 20
   expect lines.count(line => line == "Impossible categories:") > 20
 }
+
+// Unicode's mandatory line breaks, which are where an editor may start a new line.
+const line_endings: List<Text> = [
+  "\n",
+  "\r\n",
+  "\r",
+  "\u{b}",
+  "\u{c}",
+  "\u{85}",
+  "\u{2028}",
+  "\u{2029}",
+]
+
+test "no definition is lost, whatever ends a line or comes before its end" {
+  ending = each(line_endings)
+  before_end = each("", " # note", "\u{3000}＃メモ", "\n#")
+  for seed in 0..60 {
+    catalog = model.random_catalog(seed)
+    text = catalog.text()
+    lines = text.lines()
+    at = lines.size - 1 - seed % 3
+    changed = "{lines[..at].join("\n")}{before_end}{ending}{lines[at..].join("\n")}"
+    printed = classified(changed) catch _ {
+      expect not ending.contains("\n")
+      continue
+    }
+
+    expect printed == plain_report(catalog)
+  }
+}
