@@ -33,6 +33,8 @@ SPEC.md is a brief, so these were decided here. The owner may want them otherwis
   name. It's printed as it was declared. A category and a relation may share a name.
 - Full-width spaces, parentheses, commas (、 too) and ＃ are read like the ASCII ones.
 - A `#` inside a word is part of the name, as in C#.
+- Any other line break than LF or CR LF (a bare CR, VT, FF, NEL, U+2028 or U+2029) is a mistake if it
+  has text on both sides, even in a comment. At either end of a line it counts as a space.
 - A file with any mistake gets no answer. The first mistake on each line is reported.
 - An `exclusive` line that lists a description twice is a mistake.
 - A description can nest 1,000 levels deep, where each `some` and each pair of parentheses is one

@@ -33,7 +33,8 @@ that you asked about doesn't follow, 2 for a mistake in the file or the command 
 output couldn't be written.
 
 ## Writing definitions
-A file is UTF-8, with one statement on each line, in any order. `#` starts a comment.
+A file is UTF-8, with one statement on each line, in any order. Lines end in LF or CR LF, and `#`
+starts a comment.
 
 | Statement | It says |
 |-|-|

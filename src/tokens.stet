@@ -70,9 +70,28 @@ fn is_in_word(c: Char) -> Bool {
 }
 
 pub fn split(line: Str) -> List<Located> {
+  check_is_one_line(line)
   var found = List<Located>()
   add_tokens(edit found, line)
   found
+}
+
+// Some editors start a new line at these and some don't. If one has text on both sides, there's no
+// telling whether a comment or a statement was meant to end there.
+fn is_line_break(c: Char) -> Bool {
+  c is '\r' | '\u{b}' | '\u{c}' | '\u{85}' | '\u{2028}' | '\u{2029}'
+}
+
+fn check_is_one_line(line: Str) {
+  (indent, text) = unicode.split_prefix_where(line, c => c.is_space())
+  (first, rest) = unicode.split_prefix_where(text, c => not is_line_break(c))
+  if rest.chars.first() is some(ending) and not rest.chars.all(c => c.is_space()) {
+    code = Int(ending).hex(4).upper_ascii()
+    fail Mistake {
+      column: indent.char_count() + first.char_count() + 1,
+      message: "a line has to end in LF or CR LF, but this one ends in U+{code}",
+    }
+  }
 }
 
 // Returns the tokens that come before the line's first mistake, or all of them if it has none.

@@ -24,6 +24,14 @@ test "a # inside a word doesn't start a comment" {
   expect written("C#") == "C#" and written("#1") == `"#1"`
 }
 
+test "another line break is a mistake only with text on both sides" {
+  expect tokens_of(each("A\r", "\u{c}A", "\rA # note\u{2028} \r")) == [Token.name("A")]
+  expect split(each(" \r本\u{2028}B", "A #\u{2028} # note")) fails Mistake {
+    column: 4,
+    message: "a line has to end in LF or CR LF, but this one ends in U+2028",
+  }
+}
+
 test "quotes make a name of anything" {
   expect tokens_of(`"and" "Toys, games (#1)"`) == [:name("and"), :name("Toys, games (#1)")]
   expect written("and") == `"and"` and written("a b") == `"a b"` and written("カメラ") == "カメラ"
