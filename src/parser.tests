@@ -44,6 +44,17 @@ test "a name is the same in any width or case, and is printed as it was declared
   ) == [`3: "CD case" < バッグ`]
 }
 
+test "a name can't be made only of invisible characters" {
+  expect mistakes_in("category \u{200b} is A\ncategory A")
+    == [`1:12: expected a category, but found the keyword "is"`]
+  expect mistakes_in("relation \" \u{2060}\"") == ["1:10: a name can't be blank"]
+}
+
+test "files that each begin with a byte order mark can be joined" {
+  expect inclusions_in("\u{feff}category A\n" + "\u{feff}# More\n" + "\u{feff}category B is A\n")
+    == ["3: B < A"]
+}
+
 test "a category and a relation may share a name" {
   expect inclusions_in("relation case\ncategory Case\ncategory Kit CASE some case")
     == ["3: Kit < case some Case"]
