@@ -1,3 +1,5 @@
+import unicode
+
 const declared = "category A\ncategory B\ncategory C\nrelation r\n"
 
 // Returns what the text states, as "LINE: NARROW < BROAD".
@@ -53,6 +55,38 @@ test "a name can't be made only of invisible characters" {
 test "files that each begin with a byte order mark can be joined" {
   expect inclusions_in("\u{feff}category A\n" + "\u{feff}# More\n" + "\u{feff}category B is A\n")
     == ["3: B < A"]
+}
+
+// Returns what's read from the line, or its mistake, without quotes or invisible characters.
+fn reading_of(line: Str) -> Text {
+  text = declared + line
+  stated = parse(text) catch refused {
+    return tokens.name_key(refused.mistakes[0].mistake.message.replace("\"", ""))
+  }
+
+  names = stated.categories().map(category => stated.text(category)) + stated.relation_names
+  tokens.name_key((names + inclusions_in(text)).join("\n").replace("\"", ""))
+}
+
+test "a line is read as it looks, wherever an invisible character is put in it" {
+  invisible = each("\u{feff}", "\u{200b}", "\u{ad}", "\u{3164}", "\u{fe0f}\u{2060}")
+  whole = each(
+    `category D means (A and r some "B") # note`,
+    `category " " is A`,
+    "relation 含む",
+    "every anything r some nothing",
+    "exclusive A, B, C",
+    "r then r implies r",
+  )
+
+  // Leaving out a word makes room for an invisible one to take its place.
+  words = whole.words().list()
+  for line in words.map(word => whole.replace(word, "")) + [Text(whole)] {
+    for count in 0..=line.char_count() {
+      start = unicode.first_graphemes(line, count)
+      expect reading_of("{start}{invisible}{line[start.size..]}") == reading_of(line)
+    }
+  }
 }
 
 test "a category and a relation may share a name" {
