@@ -31,6 +31,9 @@ SPEC.md is a brief, so these were decided here. The owner may want them otherwis
 ## Other rules
 - Names that differ only in case, in width (ｶﾒﾗ and カメラ) or in invisible characters are the same
   name. It's printed as it was declared. A category and a relation may share a name.
+- Invisible characters, such as a zero-width space or a byte order mark, don't change how a line is
+  read, and can't be a name by themselves. A mark that changes the direction of text is a mistake,
+  unless it's in a comment.
 - Full-width spaces, parentheses, commas (、 too) and ＃ are read like the ASCII ones.
 - A `#` inside a word is part of the name, as in C#.
 - Any other line break than LF or CR LF (a bare CR, VT, FF, NEL, U+2028 or U+2029) is a mistake if it

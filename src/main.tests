@@ -52,6 +52,7 @@ test "explain exits with 0 for a derivation, and with 1 if there's none" with sc
       """
     expect run_command("explain kits Zoom Lens") == CommandResult { stdout: derivation }
     expect run_command("explain kits ｚｏｏｍ") == CommandResult { stdout: derivation }
+    expect run_command("explain kits \u{200e}Zoom") == CommandResult { stdout: derivation }
     expect run_command("explain kits Lens Zoom") == CommandResult {
       exit_code: 1,
       stdout: """

@@ -35,22 +35,32 @@ pub data Mistake { column: Int, message: Text }
 pub data Located { token: Token, column: Int }
 
 // Names with the same key are the same name. Width, case and invisible characters don't count.
-pub fn name_key(name: Str) -> Text {
-  var visible = ""
-  for c in name.chars {
-    if not unicode.is_default_ignorable(c) { visible.push_char(c) }
+pub fn name_key(name: Str) -> Text { unicode.name_key(unicode.nfkc(visible(name))) }
+
+fn visible(text: Str) -> Text {
+  var shown = ""
+  for c in text.chars {
+    if not unicode.is_default_ignorable(c) { shown.push_char(c) }
   }
 
-  unicode.name_key(unicode.nfkc(visible))
+  shown
+}
+
+// A mark that changes the direction of text is invisible but not blank, since it moves other text.
+fn is_blank(c: Char) -> Bool {
+  c.is_space() or (unicode.is_default_ignorable(c) and not c.is_unsafe_to_print())
 }
 
 // Returns the name as it has to be written in a file, which is in quotes unless it's a plain word.
 pub fn written(name: Str) -> Text {
-  is_word = name.chars.all(is_in_word) and name.chars.first() is some(c) and not starts_comment(c)
+  is_word = name.chars.all(is_in_word) and name.chars.first() is some(c) and starts_word(c)
   if is_word and keyword_for(name) is none { name } else { "\"{name}\"" }
 }
 
-fn keyword_for(word: Str) -> Keyword? { Keyword.all.first_where(keyword => keyword.text == word) }
+fn keyword_for(word: Str) -> Keyword? {
+  shown = visible(word)
+  Keyword.all.first_where(keyword => keyword.text == shown)
+}
 
 // The full-width forms are here because a Japanese keyboard types them.
 fn punctuation(c: Char) -> Token? {
@@ -69,6 +79,8 @@ fn is_in_word(c: Char) -> Bool {
   not (c.is_space() or c == '"' or c.is_unsafe_to_print()) and punctuation(c) is none
 }
 
+fn starts_word(c: Char) -> Bool { is_in_word(c) and not starts_comment(c) and not is_blank(c) }
+
 pub fn split(line: Str) -> List<Located> {
   check_is_one_line(line)
   var found = List<Located>()
@@ -83,9 +95,9 @@ fn is_line_break(c: Char) -> Bool {
 }
 
 fn check_is_one_line(line: Str) {
-  (indent, text) = unicode.split_prefix_where(line, c => c.is_space())
+  (indent, text) = unicode.split_prefix_where(line, is_blank)
   (first, rest) = unicode.split_prefix_where(text, c => not is_line_break(c))
-  if rest.chars.first() is some(ending) and not rest.chars.all(c => c.is_space()) {
+  if rest.chars.first() is some(ending) and not rest.chars.all(is_blank) {
     code = Int(ending).hex(4).upper_ascii()
     fail Mistake {
       column: indent.char_count() + first.char_count() + 1,
@@ -113,12 +125,12 @@ fn add_tokens(edit found: List<Located>, line: Str) {
       name = quoted_name(rest[1..], column)
       found.push(Located { token: :name(name), column })
       size = name.size + 2
-    } else if is_in_word(c) {
+    } else if starts_word(c) {
       (word, _) = unicode.split_prefix_where(rest, is_in_word)
       token: Token = if keyword_for(word) is some(known) { :keyword(known) } else { :name(word) }
       found.push(Located { token, column })
       size = word.size
-    } else if not c.is_space() {
+    } else if not is_blank(c) {
       fail control_character(column)
     }
 
@@ -131,7 +143,7 @@ fn add_tokens(edit found: List<Located>, line: Str) {
 fn quoted_name(text: Str, column: Int) -> Str {
   (name, some(_)) = text.cut('"') else fail Mistake { column, message: "this quote isn't closed" }
   if name.chars.any(c => c.is_unsafe_to_print()) { fail control_character(column) }
-  if name.chars.all(c => c.is_space()) { fail Mistake { column, message: "a name can't be blank" } }
+  if name.chars.all(is_blank) { fail Mistake { column, message: "a name can't be blank" } }
   name
 }
 

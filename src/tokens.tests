@@ -40,7 +40,7 @@ test "quotes make a name of anything" {
 test "a name that can't be shown is refused" {
   expect split(`a "b`) fails Mistake { column: 3, message: "this quote isn't closed" }
   expect split("\"\u{3000}\"") fails Mistake { column: 1, message: "a name can't be blank" }
-  expect split(each("a\u{1b}[2J", " \"\u{202e}\"")) fails Mistake {
+  expect split(each("a\u{1b}[2J", " \u{202e}a", " \"\u{202e}\"")) fails Mistake {
     column: 2,
     message: "a name can't have a control character",
   }
