@@ -1,5 +1,6 @@
 // Finds the steps that a new fact makes possible, without searching all of the definitions.
 import ./definitions { Chain, Definitions, Exclusion, Implication, Inclusion, LineNumber }
+import ./exclusive_lines { ExclusiveLines }
 import ./facts { Facts, is_ready }
 import ./inference { Fact, Step, is_allowed }
 import ./multimap { Multimap }
@@ -11,7 +12,7 @@ pub type Matcher {
   rights: Multimap<TermId, TermId>,  // From "A and B", B is under the key A.
   lefts: Multimap<TermId, TermId>,
   relations: Multimap<TermId, RelationId>,  // From "r some A", r is under the key A.
-  exclusive_lines: Multimap<TermId, LineNumber>,
+  exclusive_lines: ExclusiveLines,
   exclusive_kinds: Multimap<LineNumber, TermId>,
   broader_relations: Multimap<RelationId, RelationId>,
   chains_by_first: Multimap<RelationId, Chain>,
@@ -31,9 +32,7 @@ pub type Matcher {
       @relations.get(kind).has(relation)
     }
   }
-  claim every each: Exclusion {
-    @exclusive_lines.get(each.kind).has(each.line) == @stated.exclusions.has(each)
-  }
+  claim identical(@exclusive_lines.stated, @stated)
   claim every each in @stated.exclusions { @exclusive_kinds.get(each.line).has(each.kind) }
   claim every rule: Implication {
     @broader_relations.get(rule.narrow).has(rule.broad) == @stated.implications.has(rule)
@@ -71,7 +70,7 @@ pub fn Matcher.new(stated: Definitions) -> Matcher {
     rights: Multimap.of(pairs),
     lefts: Multimap.of(pairs.map(((left, right)) => (right, left))),
     relations: Multimap.of(parts),
-    exclusive_lines: Multimap.of(stated.exclusions.keys().map(each => (each.kind, each.line))),
+    exclusive_lines: ExclusiveLines.new(stated),
     exclusive_kinds: Multimap.of(stated.exclusions.keys().map(each => (each.line, each.kind))),
     broader_relations: Multimap.of(
       stated.implications.keys().map(rule => (rule.narrow, rule.broad))
@@ -81,12 +80,18 @@ pub fn Matcher.new(stated: Definitions) -> Matcher {
   }
 }
 
-// Whether these steps could all be taken now, and include each such step that the fact is a premise
-// of.
+// Whether these steps could all be taken now, and conclude all that any such step does that the
+// fact is a premise of.
 pub spec fn are_all_from(stated: Definitions, known: Facts, fact: Fact, steps: [Step]) -> Bool {
   are_ready(stated, known, steps) and every step: Step {
-    if is_ready(stated, known, step) and step.premises().has(fact) { steps.has(step) }
+    if is_ready(stated, known, step) and step.premises().has(fact) { covers(steps, step) }
   }
+}
+
+// One clash is enough to make its subject impossible, so it stands for any other.
+pub spec fn covers(steps: [Step], step: Step) -> Bool {
+  steps.has(step)
+    or (step is :excluded(..) and any found in steps { found.conclusion() == step.conclusion() })
 }
 
 // No step that's found here takes up a new subject.
@@ -121,7 +126,7 @@ fn Matcher.steps_from_kind(self, known: Facts, subject: TermId, kind: TermId) ->
 
   prove every step: Step {
     if is_ready(@stated, known, step) and step.premises().has(:under(subject, kind)) {
-      steps.has(step)
+      covers(steps, step)
     }
   } by {
     prove step.premises()[0] == :under(subject, kind)
@@ -330,28 +335,24 @@ fn Matcher.clashes(self, known: Facts, subject: TermId, kind: TermId) -> List<St
     if step is :excluded(..)
         and step.premises().has(:under(subject, kind))
         and is_ready(@stated, known, step) {
-      result.has(step)
+      covers(result, step)
     }
   }
 
-  lines = @exclusive_lines.get(kind)
-  var steps = List<Step>()
+  lines = @exclusive_lines.to_try(kind, known.kinds_of(subject))
   for at, line in lines {
-    invariant every first: TermId {
-      every second: TermId {
-        every done in lines[..at] {
-          if (kind == first or kind == second)
-              and is_ready(@stated, known, :excluded(subject, first, second, done)) {
-            steps.has(:excluded(subject, first, second, done))
-          }
-        }
+    invariant every done in lines[..at] {
+      every other: TermId {
+        not (known.has(:under(subject, other))
+          and exclusive_lines.share(@stated, done, kind, other))
       }
     }
 
-    steps.append(@clashes_by_line(known, subject, kind, line))
+    steps = @clashes_by_line(known, subject, kind, line)
+    if not steps.is_empty() { return steps }
   }
 
-  steps
+  []
 }
 
 fn Matcher.clashes_by_line(
@@ -364,6 +365,7 @@ fn Matcher.clashes_by_line(
   proved require known.has(:under(subject, kind)), @stated.exclusions.has(Exclusion { line, kind })
 
   claim are_ready(@stated, known, result)
+  claim every step in result { step.conclusion() == :impossible(subject) }
   claim every first: TermId {
     every second: TermId {
       if (kind == first or kind == second)

@@ -3,7 +3,7 @@ import ./bounds { are_within, facts_are_few, is_within, most_facts, step_stays_w
 import ./definitions { Definitions }
 import ./facts { Facts, has_subjects, is_closed, is_ready }
 import ./inference { Fact, Step, derivation_grows, is_allowed, is_concluded, is_derivation }
-import ./matcher { Matcher }
+import ./matcher { Matcher, covers }
 import ./terms { TermId }
 
 pub fn saturate(stated: Definitions) -> Facts {
@@ -95,8 +95,8 @@ fn draw_consequences(matcher: Matcher, edit known: Facts, done: Size) {
   } by {
     prove every premise in step.premises() { is_concluded(before.steps, done + 1, premise) }
 
-    // It's one of those that the matcher just found.
-    prove if step.premises().has(fact) { next.has(step) }
+    // The matcher just found it, or another with the same conclusion.
+    prove if step.premises().has(fact) { covers(next, step) }
 
     // Or its conclusion was already known.
     prove if not step.premises().has(fact) { is_due(matcher.stated, before.steps, done, step) }
