@@ -60,7 +60,6 @@ fn first_shared_lines(stated: Definitions, busy: [Exclusion]) -> Map<(TermId, Te
   by_line = Multimap.of(busy.map(each => (each.line, each.kind)))
   var lines = Map<(TermId, TermId), LineNumber>()
   for at, each in busy {
-    invariant every pair, line in lines { share(stated, line, pair.0, pair.1) }
     invariant every done in busy[..at] {
       every other in by_line.get(done.line) { other == done.kind or lines.has((done.kind, other)) }
     }

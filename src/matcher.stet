@@ -128,10 +128,6 @@ fn Matcher.steps_from_kind(self, known: Facts, subject: TermId, kind: TermId) ->
     if is_ready(@stated, known, step) and step.premises().has(:under(subject, kind)) {
       covers(steps, step)
     }
-  } by {
-    prove step.premises()[0] == :under(subject, kind)
-      or (step.premises().size > 1 and step.premises()[1] == :under(subject, kind))
-    cases step
   }
 
   steps

@@ -107,6 +107,7 @@ fn add_step(
   cited = citations(stated.terms, step.premises(), shown, numbers)
   line = line_of(stated, step)
   if is_restatement(stated, step) {
+    // It isn't printed, so a later step that needs it cites its premises, which are enough.
     prove rests_on(stated.terms, shown, cited, fact)
     numbers[fact] = cited
     return

@@ -92,6 +92,8 @@ pub fn rows(groups: Map<TermId, Group>) -> List<Row> {
     spec shown_before = shown
     row = Row { leader, parent, depth, is_repeat: not shown.add(leader) }
     proof fewer_are_unshown(groups.keys(), shown_before, shown, leader)
+
+    // The new row is indented and marked rightly, and the waiting ones can still follow it.
     proof row_keeps_indentation(done, waiting, row)
     proof row_marks_repeat(done, row)
     _ = waiting.pop()
