@@ -14,6 +14,12 @@ SPEC.md is a brief, so these were decided here. The owner may want them otherwis
 - **Does `explain` find that an impossible category falls under another?** Yes, under any, so the
   exit code is 0. It shows why the category is impossible, after the placement's own derivation if
   there is one. A script can't tell by the exit code that a category is impossible.
+- **Is `#` after a space always a comment?** Yes. So `category Pencil #2 is Pen` declares Pencil with
+  no parent, and nothing warns of it. `"Pencil #2"` needs its quotes. The other way around,
+  `category レンズ＃メモ` has no comment, and declares that whole name. Requiring a space on both sides
+  of a comment's `#` would catch the first, but would refuse comments such as `#todo`.
+- **Are `10²` and `102`, or `Ⅱ` and `II`, the same name?** Yes, by the same Unicode rule (NFKC) that
+  joins the widths. So they can't both be declared, and either one finds the other.
 
 ## Rules that must always hold
 1. Every placement traces back, step by step, to definitions that the editors stated.
@@ -38,7 +44,7 @@ SPEC.md is a brief, so these were decided here. The owner may want them otherwis
 - A `#` inside a word is part of the name, as in C#.
 - Any other line break than LF or CR LF (a bare CR, VT, FF, NEL, U+2028 or U+2029) is a mistake if it
   has text on both sides, even in a comment. At either end of a line it counts as a space.
-- A file with any mistake gets no answer. The first mistake on each line is reported.
+- A file with any mistake gets no answer. One mistake is reported for each line that has any.
 - An `exclusive` line that lists a description twice is a mistake.
 - A description can nest 1,000 levels deep, where each `some` and each pair of parentheses is one
   level. A deeper one is a mistake.

@@ -28,9 +28,10 @@ In a derivation, each step cites earlier steps and lines of the file:
       4. every MirrorlessBody is CameraBody  (by line 16)
       5. every TravelSet contains some CameraBody  (from 3, 4)
 
-Pass `-` as the file to read standard input. The exit code is 0 for an answer, 1 if the placement
-that you asked about doesn't follow, 2 for a mistake in the file or the command line, and 3 if the
-output couldn't be written.
+Pass `-` as the file to read standard input, and put `--` before a name that begins with `-`. The
+exit code is 0 for an answer, 1 if the placement that you asked about doesn't follow, 2 for a
+mistake in the file or the command line, and 3 if the output couldn't be written. If the output is a
+pipe that's closed early, as by `| head`, it's 141.
 
 ## Writing definitions
 A file is UTF-8, with one statement on each line, in any order. Lines end in LF or CR LF, and `#`
@@ -53,7 +54,8 @@ parentheses. `contains some A and B` means `(contains some A) and B`. You can le
 a relation, as in `every Kit contains some Lens`.
 
 Each name has to be declared once, so a typo is an error and not a new category. Names can be in any
-script. Quote one that has spaces or is a keyword, as in `"Kit lens lot"`.
+script. Quote one that has spaces, commas or parentheses, begins with `#` or is a keyword, as in
+`"Kit lens lot"`.
 
 ## What's proved
 Here, something *follows* if it's true of every set of listings that obeys the definitions
@@ -82,8 +84,8 @@ Here, something *follows* if it's true of every set of listings that obeys the d
 - Each thing that it says is true. It says that a placement doesn't follow exactly when it doesn't.
   Once it has printed an answer, the exit code is 1 in that case and otherwise 0.
 - It always says so if the category is impossible. For a possible one, it derives the placement that
-  was asked about if that follows, unless it's under itself. Given only the category, it derives the
-  direct parents, and each equivalent in both directions.
+  was asked about if that follows, unless it's under itself. Given only the category, it derives each
+  direct parent, by one of its names if it has several, and each equivalent in both directions.
 - Each numbered step cites only earlier ones, and follows from just those and the line that it
   cites. The last step is the fact that was to be derived, and the lines under "Definitions used"
   are just the cited ones.
@@ -107,4 +109,6 @@ Parsing the text, working out the report or an answer, and wording it are also p
 
 A generated catalog of 20,000 categories took under a second, and one of 200,000 took 4 s and
 300 MB. Time and memory grow with the square of the hierarchy's depth, and time with the cube of the
-length of a transitive chain of parts. One long `exclusive` line is much quicker than many pairs.
+length of a transitive chain of parts. A part with thousands of descriptions of its own slows every
+category that has that part: 60,000 of each took 35 s. For kinds that all exclude each other, one
+long `exclusive` line is much quicker than a line for each pair.

@@ -8,7 +8,7 @@ const max_nesting = 1000
 
 pub data LineMistake { line: LineNumber, mistake: Mistake }
 
-// Holds the first mistake of every line that has one, in order.
+// Holds one mistake for every line that has any, in order.
 pub data Refused { mistakes: List<LineMistake> }
 
 // The tokens of one line that haven't been read yet.
