@@ -84,8 +84,8 @@ Here, something *follows* if it's true of every set of listings that obeys the d
 - Each thing that it says is true. It says that a placement doesn't follow exactly when it doesn't.
   Once it has printed an answer, the exit code is 1 in that case and otherwise 0.
 - It always says so if the category is impossible. For a possible one, it derives the placement that
-  was asked about if that follows, unless it's under itself. Given only the category, it derives each
-  direct parent, by one of its names if it has several, and each equivalent in both directions.
+  was asked about if that follows, unless it's under itself. Given only the category, it derives
+  each direct parent, by one of its names if it has several, and each equivalent in both directions.
 - Each numbered step cites only earlier ones, and follows from just those and the line that it
   cites. The last step is the fact that was to be derived, and the lines under "Definitions used"
   are just the cited ones.
