@@ -1,25 +1,7 @@
 # Notes
 
 ## Open questions
-SPEC.md is a brief, so these were decided here. The owner may want them otherwise.
-
-- **What can a definition say?** It can join kinds with "and", and ask for a part with "some".
-  There is no "not", "or", "only" or counting. With those, applying rules until nothing new follows
-  would miss placements.
-- **Is a kit that contains an impossible part impossible too?** Yes, since there's no such part.
-- **Does an impossible category appear in the hierarchy?** No. In logic it falls under every
-  category, so it's listed apart.
-- **Is finding an impossible category a failure of the command?** No. It's part of the report, and
-  the exit code is 0.
-- **Does `explain` find that an impossible category falls under another?** Yes, under any, so the
-  exit code is 0. It shows why the category is impossible, after the placement's own derivation if
-  there is one. A script can't tell by the exit code that a category is impossible.
-- **Is `#` after a space always a comment?** Yes. So `category Pencil #2 is Pen` declares Pencil with
-  no parent, and nothing warns of it. `"Pencil #2"` needs its quotes. The other way around,
-  `category レンズ＃メモ` has no comment, and declares that whole name. Requiring a space on both sides
-  of a comment's `#` would catch the first, but would refuse comments such as `#todo`.
-- **Are `10²` and `102`, or `Ⅱ` and `II`, the same name?** Yes, by the same Unicode rule (NFKC) that
-  joins the widths. So they can't both be declared, and either one finds the other.
+None.
 
 ## Rules that must always hold
 1. Every placement traces back, step by step, to definitions that the editors stated.
@@ -33,15 +15,30 @@ SPEC.md is a brief, so these were decided here. The owner may want them otherwis
 7. Every declared category is in the report, either in the hierarchy or as impossible, never both.
 8. `explain` says that a placement doesn't follow, and exits with 1, exactly when it doesn't follow.
 9. Applying the rules always comes to an end, even if the definitions are circular.
+10. `compare` hides no change and makes none up. Each line is true, and the old hierarchy with the
+    changes applied is the new one.
+11. `compare` prints `No changes.` exactly when both versions have the same categories, impossible
+    ones and placements.
+12. The lines that `--why` names are edited ones, and with the unedited lines they're enough for that
+    placement or impossibility to follow.
 
 ## Other rules
+- A definition has no "not", "or", "only" or counting. With those, applying rules until nothing new
+  follows would miss placements.
+- A kit that contains an impossible part is impossible too.
+- An impossible category is listed apart from the hierarchy, and `classify` still exits with 0.
+- `explain` finds that an impossible category falls under any other, and exits with 0. It shows why
+  the category is impossible, after the placement's own derivation if there is one.
 - Names that differ only in case, in width (ｶﾒﾗ and カメラ) or in invisible characters are the same
   name. It's printed as it was declared. A category and a relation may share a name.
+- `10²` and `102`, or `Ⅱ` and `II`, are the same name too, by the Unicode rule (NFKC) that joins the
+  widths.
 - Invisible characters, such as a zero-width space or a byte order mark, don't change how a line is
   read, and can't be a name by themselves. A mark that changes the direction of text is a mistake,
   unless it's in a comment.
 - Full-width spaces, parentheses, commas (、 too) and ＃ are read like the ASCII ones.
-- A `#` inside a word is part of the name, as in C#.
+- A `#` inside a word is part of the name, as in C# or レンズ＃メモ. After a space it always starts a
+  comment, so `category Pencil #2 is Pen` declares Pencil with no parent, and nothing warns of it.
 - Any other line break than LF or CR LF (a bare CR, VT, FF, NEL, U+2028 or U+2029) is a mistake if it
   has text on both sides, even in a comment. At either end of a line it counts as a space.
 - A file with any mistake gets no answer. One mistake is reported for each line that has any.
@@ -54,3 +51,23 @@ SPEC.md is a brief, so these were decided here. The owner may want them otherwis
 - Impossible categories aren't reported as equivalent to each other.
 - `explain` gives one derivation, which may not be the shortest. It always says so if the category
   that it's asked about is impossible.
+
+### `compare`
+- Categories are matched by the usual rule for names, so a rename is a removal and an addition. A
+  name is printed as NEW declares it, or as OLD does if it's removed.
+- Names go in NEW's order of declaration, and then the removed ones in OLD's. Lines are ordered by
+  their names, left to right, except that every `was` line comes before the `now` lines.
+- `Now impossible` has the categories that were possible or undeclared. `No longer impossible` has
+  only those that NEW declares.
+- A group of equivalents that gains or loses a member is another group, so it has a `was` line and a
+  `now` line.
+- `Placements` covers each category that's possible in NEW, and each name of a parent's group counts
+  separately. Here an undeclared or impossible category falls under no other.
+- A new parent is left out if it's equivalent in NEW to a direct parent that the category has in both
+  versions. So is a removed category that was equivalent in OLD to one.
+- A line is edited if the other file has no line with the same words and marks. Spacing, comments,
+  needless quotes and other ways to write the same name or mark don't count.
+- `--why` names the edited lines among those that `explain` cites: in NEW for `Now impossible` and
+  `is now under`, and in OLD for `No longer impossible` and `is no longer under`. If none is edited,
+  it appends nothing.
+- If either file has a mistake or can't be read, what's wrong with both is reported, OLD's first.
