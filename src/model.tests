@@ -86,6 +86,52 @@ pub fn random_hierarchy(seed: Int) -> Catalog {
   Catalog { statements }
 }
 
+// Returns the catalog as an editor might leave it, with some of its categories and rules taken out,
+// and perhaps in another order. So two revisions of one catalog differ in both directions.
+pub fn Catalog.revised(self, seed: Int) -> Catalog {
+  var rng = random.new(seed), statements = List<Statement>()
+  gone = @categories().filter(_ => rng.chance(0.06))
+  for statement in @statements {
+    is_cut = rng.chance(0.12) or gone.any(name => statement.mentions(name))
+    match statement {
+      :relation(_) => statements.push(statement)
+      :category(name) | :category_is(name, _) | :category_means(name, _) => {
+        if not gone.has(name) {
+          statements.push(if is_cut { :category(name) } else { statement })
+        }
+      }
+      else => if not is_cut { statements.push(statement) }
+    }
+  }
+
+  if rng.chance(0.5) { rng.shuffle(edit statements) }
+  Catalog { statements }
+}
+
+fn Statement.mentions(self, name: Str) -> Bool {
+  match self {
+    :category_is(_, kind) | :category_means(_, kind) => kind.mentions(name)
+    :each_is(narrow, broad) => narrow.mentions(name) or broad.mentions(name)
+    :exclusive(kinds) => kinds.any(kind => kind.mentions(name))
+    :category(_) | :relation(_) | :implies(_, _) | :chain(_, _, _) => false
+  }
+}
+
+fn Kind.mentions(self, name: Str) -> Bool {
+  match self {
+    :anything | :nothing => false
+    :named(other) => other == name
+    :all_of(parts) => parts.any(part => part.mentions(name))
+    :with_part(_, part) => part.mentions(name)
+  }
+}
+
+// Two versions of a catalog of either sort.
+pub fn random_versions(seed: Int) -> (Catalog, Catalog) {
+  catalog = if seed % 2 == 0 { random_catalog(seed) } else { random_hierarchy(seed) }
+  (catalog.revised(2 * seed), catalog.revised(2 * seed + 1))
+}
+
 fn random_kind(edit rng: random.Rng, depth: Int) -> Kind {
   match rng.below(if depth == 0 { 30 } else { 70 }) {
     0 => if rng.chance(0.3) { :nothing } else { :anything }

@@ -30,7 +30,7 @@ fn names(stated: Definitions, categories: [TermId], separator: Str) -> Text {
   categories.map(category => stated.text(category)).join(separator)
 }
 
-fn section(title: Str, lines: [Text]) -> Text {
+pub fn section(title: Str, lines: [Text]) -> Text {
   if lines.is_empty() { return "{title}: none\n" }
 
   var text = "{title}:\n"

@@ -1,0 +1,21 @@
+// Words how two versions of a catalog differ.
+import ./comparison { Comparison }
+import ./report
+
+pub fn text(compared: Comparison) -> Text {
+  changes = compared.changes
+  if changes.is_empty() { return "No changes.\n" }
+
+  names = compared.names
+  sections = [
+    ("Added", changes.added.map(name => names.text(name))),
+    ("Removed", changes.removed.map(name => names.text(name))),
+    ("Now impossible", changes.now_impossible.map(name => names.text(name))),
+    ("No longer impossible", changes.no_longer_impossible.map(name => names.text(name))),
+  ]
+
+  sections
+    .filter(((_, lines)) => not lines.is_empty())
+    .map(((title, lines)) => report.section(title, lines))
+    .join("\n")
+}
