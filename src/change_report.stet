@@ -1,5 +1,6 @@
 // Words how two versions of a catalog differ.
 import ./comparison { Comparison }
+import ./names { NameId, Names }
 import ./report
 
 pub fn text(compared: Comparison) -> Text {
@@ -12,10 +13,19 @@ pub fn text(compared: Comparison) -> Text {
     ("Removed", changes.removed.map(name => names.text(name))),
     ("Now impossible", changes.now_impossible.map(name => names.text(name))),
     ("No longer impossible", changes.no_longer_impossible.map(name => names.text(name))),
+    (
+      "Equivalent categories",
+      changes.old_groups.map(members => "was {equation(names, members)}")
+        + changes.new_groups.map(members => "now {equation(names, members)}"),
+    ),
   ]
 
   sections
     .filter(((_, lines)) => not lines.is_empty())
     .map(((title, lines)) => report.section(title, lines))
     .join("\n")
+}
+
+fn equation(names: Names, members: [NameId]) -> Text {
+  members.map(name => names.text(name)).join(" = ")
 }

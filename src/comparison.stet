@@ -16,6 +16,8 @@ pub data Changes {
   removed: List<NameId>,
   now_impossible: List<NameId>,
   no_longer_impossible: List<NameId>,
+  old_groups: List<List<NameId>>,
+  new_groups: List<List<NameId>>,
 }
 
 pub fn Comparison.new(before: Deductions, after: Deductions) -> Comparison {
@@ -31,6 +33,8 @@ pub fn Changes.is_empty(self) -> Bool {
     and @removed.is_empty()
     and @now_impossible.is_empty()
     and @no_longer_impossible.is_empty()
+    and @old_groups.is_empty()
+    and @new_groups.is_empty()
 }
 
 fn changes_between(older: Version, newer: Version) -> Changes {
@@ -44,5 +48,11 @@ fn changes_between(older: Version, newer: Version) -> Changes {
     no_longer_impossible: declared.filter(name => {
       older.is_impossible(name) and newer.is_possible(name)
     }),
+    old_groups: groups_only_in(older, newer),
+    new_groups: groups_only_in(newer, older),
   }
+}
+
+fn groups_only_in(own: Version, other: Version) -> List<List<NameId>> {
+  own.duplicates().filter(members => not other.has_group(members)).sorted()
 }

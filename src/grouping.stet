@@ -8,8 +8,12 @@ import ./terms { TermId, is_in_order }
 // The first member that was declared leads a group. `parents` has the leaders of other groups.
 pub data Group { members: List<TermId>, parents: List<TermId> }
 
-// The groups are kept by their leaders.
-pub data Grouping { groups: Map<TermId, Group>, impossible: List<TermId> }
+// The groups are kept by their leaders, and `leaders` has each possible category's.
+pub data Grouping {
+  groups: Map<TermId, Group>,
+  leaders: Map<TermId, TermId>,
+  impossible: List<TermId>,
+}
 
 pub spec fn is_possible(stated: Definitions, category: TermId) -> Bool {
   stated.is_category(category) and not follows(stated, :impossible(category))
@@ -82,10 +86,10 @@ pub fn group(deduced: Deductions) -> Grouping {
     }
   }
 
-  Grouping { groups, impossible }
+  Grouping { groups, leaders, impossible }
 }
 
-// In `places`, a parent may be any member of its group. `leaders` has each category's leader.
+// In `places`, a parent may be any member of its group.
 type Gathered { places: Map<TermId, Group>, leaders: Map<TermId, TermId>, impossible: List<TermId> }
 
 spec fn stand_for_parents(stated: Definitions, category: TermId, parents: [TermId]) -> Bool {

@@ -37,7 +37,7 @@ pub fn Hierarchy.new(deduced: Deductions) -> Hierarchy {
   spec stated = deduced.stated
   claim identical(result.stated, stated)
 
-  Grouping { groups, impossible } = grouping.group(deduced)
+  Grouping { groups, impossible, .. } = grouping.group(deduced)
   rows = outline.rows(groups)
   proof rows_are_exact(stated, groups, rows)
   Hierarchy { stated: deduced.stated, groups, rows, impossible }

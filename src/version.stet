@@ -1,11 +1,19 @@
 // What's deduced in one version of a catalog, asked by the names that both versions share.
+import ./grouping { Group, Grouping }
 import ./names { NameId, Roster }
 import ./reasoner { Deductions }
+import ./terms { TermId }
 
-pub type Version { pub readonly deduced: read Deductions, pub readonly roster: Roster }
+pub type Version {
+  pub readonly deduced: read Deductions,
+  pub readonly roster: Roster,
+  groups: Map<TermId, Group>,
+  leaders: Map<TermId, TermId>,
+}
 
 pub fn Version.new(deduced: Deductions, take roster: Roster) -> Version {
-  Version { deduced, roster }
+  Grouping { groups, leaders, .. } = grouping.group(deduced)
+  Version { deduced, roster, groups, leaders }
 }
 
 // Returns the names that this version declares, in order.
@@ -20,4 +28,24 @@ pub fn Version.is_impossible(self, name: NameId) -> Bool {
 
 pub fn Version.is_possible(self, name: NameId) -> Bool {
   @declares(name) and not @is_impossible(name)
+}
+
+// Returns the members of each group of equivalents that has more than one.
+pub fn Version.duplicates(self) -> List<List<NameId>> {
+  @groups.filter_map((_, group) => if group.members.size > 1 {
+    @named(group.members)
+  } else {
+    none
+  })
+}
+
+// Whether these are all the members of one group, in order.
+pub fn Version.has_group(self, members: [NameId]) -> Bool {
+  @is_possible(members[0]) and @named(@groups[@leader(members[0])].members) == members
+}
+
+fn Version.leader(self, name: NameId) -> TermId { @leaders[@roster.categories[name]] }
+
+fn Version.named(self, categories: [TermId]) -> List<NameId> {
+  categories.map(category => @roster.names[category]).sorted()
 }
