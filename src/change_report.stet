@@ -1,5 +1,5 @@
 // Words how two versions of a catalog differ.
-import ./comparison { Comparison }
+import ./comparison { Comparison, Move, Shift }
 import ./names { NameId, Names }
 import ./report
 
@@ -18,6 +18,7 @@ pub fn text(compared: Comparison) -> Text {
       changes.old_groups.map(members => "was {equation(names, members)}")
         + changes.new_groups.map(members => "now {equation(names, members)}"),
     ),
+    ("Placements", changes.moves.map(move => sentence(names, move))),
   ]
 
   sections
@@ -28,4 +29,15 @@ pub fn text(compared: Comparison) -> Text {
 
 fn equation(names: Names, members: [NameId]) -> Text {
   members.map(name => names.text(name)).join(" = ")
+}
+
+fn sentence(names: Names, move: Move) -> Text {
+  "{names.text(move.narrow)} {verb(move.shift)} {names.text(move.broad)}"
+}
+
+table verb(shift: Shift) -> Str {
+  :now_under                => "is now under"
+  :now_directly_under       => "is now directly under"
+  :no_longer_under          => "is no longer under"
+  :no_longer_directly_under => "is no longer directly under"
 }

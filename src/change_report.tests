@@ -58,6 +58,29 @@ test "groups are matched whatever their order, and one that gains a member is an
     """
 }
 
+test "another name for a parent gives its children no line, unless it's left the group" {
+  plain = "category Lens\ncategory Zoom is Lens\n"
+  joined = "{plain}category レンズ means Lens"
+  expect not printed(plain, joined).contains("Placements")
+  expect not printed(joined, plain).contains("Placements")
+  expect printed(joined, "{plain}category レンズ")
+    .ends_with("Placements:\n  Zoom is no longer under レンズ\n")
+}
+
+test "a parent that becomes impossible is lost, but an impossible category has no placements" {
+  older = "category Lens\ncategory Zoom is Lens\ncategory Prime is Lens"
+  newer = "category Lens is nothing\ncategory Zoom is Lens\ncategory Prime"
+  expect printed(older, newer) == """
+    Now impossible:
+      Lens
+      Zoom
+
+    Placements:
+      Prime is no longer under Lens
+
+    """
+}
+
 // One version of a catalog, as the model sees it.
 type PlainVersion { market: model.Market, declared: List<Text> }
 
@@ -88,6 +111,34 @@ fn PlainVersion.groups(self, all: [Text]) -> List<Text> {
   })
 }
 
+fn PlainVersion.parents(self, name: Str) -> List<Text> {
+  above = @declared.filter(other => @is_under(name, other) and not @is_under(other, name))
+  above.filter(far => not above.any(near => @is_under(near, far) and not @is_under(far, near)))
+}
+
+fn plain_placements(older: PlainVersion, newer: PlainVersion, all: [Text]) -> List<Text> {
+  var lines = List<Text>()
+  for name in all.filter(name => newer.is_possible(name)) {
+    before = older.parents(name)
+    after = newer.parents(name)
+    both = before.filter(parent => after.has(parent))
+    for other in all.filter(other => before.has(other) != after.has(other)) {
+      if after.has(other) {
+        if both.any(parent => newer.is_equivalent(parent, other)) { continue }
+        directly = if older.is_under(name, other) { "directly " } else { "" }
+        lines.push("{name} is now {directly}under {other}")
+      } else {
+        is_removed = not newer.declared.has(other)
+        if is_removed and both.any(parent => older.is_equivalent(parent, other)) { continue }
+        directly = if newer.is_under(name, other) { "directly " } else { "" }
+        lines.push("{name} is no longer {directly}under {other}")
+      }
+    }
+  }
+
+  lines
+}
+
 // Writes the whole answer from the model, by the rules in NOTES.md.
 fn plain_answer(older: PlainVersion, newer: PlainVersion) -> Text {
   removed = older.declared.filter(name => not newer.declared.has(name))
@@ -104,6 +155,7 @@ fn plain_answer(older: PlainVersion, newer: PlainVersion) -> Text {
       older.is_impossible(name) and newer.is_possible(name)
     })),
     listed("Equivalent categories", was.map(each => "was {each}") + now.map(each => "now {each}")),
+    listed("Placements", plain_placements(older, newer, all)),
   ].filter(section => section != "")
 
   if sections.is_empty() { "No changes.\n" } else { sections.join("\n") }
@@ -131,6 +183,10 @@ test "the printed changes are just the model's on random revisions" {
     "No longer impossible:",
     "  was ",
     "  now ",
+    "is now under",
+    "is now directly under",
+    "is no longer under",
+    "is no longer directly under",
   ]
   for sort in sorts { expect answers.count(answer => answer.contains(sort)) > 20 }
 }

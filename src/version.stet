@@ -30,6 +30,21 @@ pub fn Version.is_possible(self, name: NameId) -> Bool {
   @declares(name) and not @is_impossible(name)
 }
 
+// Here an undeclared or impossible category falls under no other.
+pub fn Version.falls_under(self, narrow: NameId, broad: NameId) -> Bool {
+  @is_possible(narrow)
+    and @declares(broad)
+    and @deduced.falls_under(@roster.categories[narrow], @roster.categories[broad])
+}
+
+// Returns the direct parents by all of their names.
+pub fn Version.parents(self, name: NameId) -> Set<NameId> {
+  if not @is_possible(name) { return Set() }
+
+  parents = @groups[@leader(name)].parents.flat_map(parent => copy @groups[parent].members)
+  Set.of(parents.map(parent => @roster.names[parent]))
+}
+
 // Returns the members of each group of equivalents that has more than one.
 pub fn Version.duplicates(self) -> List<List<NameId>> {
   @groups.filter_map((_, group) => if group.members.size > 1 {
@@ -44,7 +59,8 @@ pub fn Version.has_group(self, members: [NameId]) -> Bool {
   @is_possible(members[0]) and @named(@groups[@leader(members[0])].members) == members
 }
 
-fn Version.leader(self, name: NameId) -> TermId { @leaders[@roster.categories[name]] }
+// Two possible categories have the same leader exactly when they're equivalent.
+pub fn Version.leader(self, name: NameId) -> TermId { @leaders[@roster.categories[name]] }
 
 fn Version.named(self, categories: [TermId]) -> List<NameId> {
   categories.map(category => @roster.names[category]).sorted()
