@@ -3,6 +3,8 @@ import cli
 import io
 import system
 import ./answer
+import ./change_report
+import ./comparison { Changes, Comparison }
 import ./definitions { Definitions }
 import ./explanation { Explainer }
 import ./meaning { follows }
@@ -17,12 +19,16 @@ type Command =
   | classify(file: cli.FileOrDash)
   // show why CATEGORY falls under BROADER, or else why it's placed as it is
   | explain(file: cli.FileOrDash, category: Text, broader: Text?)
+  // show how two versions of a catalog differ in what's deduced
+  | compare(old: cli.FileOrDash, new: cli.FileOrDash)
 
 Command is cli.Cli
 
 const does_not_follow: u8 = 1
+const changed: u8 = 1
 const bad_input: u8 = 2
 const lost_output: u8 = 3
+const now_impossible: u8 = 4
 
 // Why the command couldn't answer, as lines for standard error.
 data Stopped { exit_code: u8, messages: List<Text> }
@@ -44,6 +50,7 @@ fn run(command: Command) -> u8 {
       0
     }
     :explain(file, category, broader) => explain(file, category, broader)
+    :compare(old_file, new_file) => compare(old_file, new_file)
   }
 }
 
@@ -73,6 +80,35 @@ fn explain(file: cli.FileOrDash, category: Str, broader: Str?) -> u8 {
 
   print(Explainer { deduced, source: source.lines() }.text(findings))
   if findings.any(finding => finding is :does_not_follow(_, _)) { does_not_follow } else { 0 }
+}
+
+fn compare(old_file: cli.FileOrDash, new_file: cli.FileOrDash) -> u8 {
+  if old_file.path() is none and new_file.path() is none {
+    fail stop(bad_input, "OLD and NEW can't both be standard input")
+  }
+
+  var messages = List<Text>()
+  (some(older), some(newer)) = (load(old_file, edit messages), load(new_file, edit messages))
+    else fail Stopped { exit_code: bad_input, messages }
+
+  before = reasoner.deduce(older)
+  after = reasoner.deduce(newer)
+  compared = Comparison.new(before, after)
+  print(change_report.text(compared))
+  exit_code_for(compared.changes)
+}
+
+fn exit_code_for(changes: Changes) -> u8 {
+  if not changes.now_impossible.is_empty() { return now_impossible }
+  if changes.is_empty() { 0 } else { changed }
+}
+
+// If the file can't be used, this adds why to the messages, so that the next one is checked too.
+fn load(file: cli.FileOrDash, edit messages: List<Text>) -> Definitions? {
+  parse(file, read(file)) catch stopped {
+    messages.extend(stopped.messages)
+    none
+  }
 }
 
 // No name has a quote in it, so one that's passed with the quotes that it's printed in is found

@@ -114,6 +114,132 @@ test "explain's verdict and exit code are the model's on random catalogs" with s
   })
 }
 
+// Either file may come from standard input.
+fn expect_comparison(command: Str, older: Str, newer: Str, exit_code: u8, stdout: Str) {
+  with_tool(() => {
+    write_file("old", older)
+    write_file("new", newer)
+    expected = CommandResult { exit_code, stdout }
+    expect run_command("{command} old new") == expected
+    expect run_command("{command} - new", input: older) == expected
+    expect run_command("{command} old -", input: newer) == expected
+  })
+}
+
+test "compare lists the direct parents that are gained and lost" with scenarios {
+  older = """
+    category Item
+    category Optics is Item
+    category Lens is Optics
+    category Zoom is Lens
+    category Accessory is Item
+    category Bag is Accessory
+    category Filter is Lens
+    category "Lens cap" is Bag
+    """
+  newer = """
+    category Item
+    category Lens is Item
+    category Autofocus is Lens
+    category Zoom is Autofocus
+    category Accessory is Item
+    category Bag is Accessory
+    category Filter is Accessory
+    category "Lens cap" is Accessory
+    """
+  answer = """
+    Added:
+      Autofocus
+
+    Removed:
+      Optics
+
+    Placements:
+      Lens is now directly under Item
+      Lens is no longer under Optics
+      Autofocus is now under Lens
+      Zoom is no longer directly under Lens
+      Zoom is now under Autofocus
+      Filter is no longer under Lens
+      Filter is now under Accessory
+      "Lens cap" is now directly under Accessory
+      "Lens cap" is no longer under Bag
+
+    """
+  expect_comparison("compare", older, newer, 1, answer)
+}
+
+test "compare isn't flooded by a duplicate that's added or removed" with scenarios {
+  older = """
+    relation contains
+    category Bundle
+    category Lens
+    category Zoom is Lens
+    category レンズ means Lens
+    category Kit means Bundle and contains some Lens
+    category ZoomKit means Bundle and contains some Zoom
+    """
+  newer = """
+    relation contains
+    category Bundle
+    category Lens
+    category Zoom is Lens
+    category LensSet means contains some Lens and Bundle
+    category Kit means Bundle and contains some Lens
+    category ZoomKit means Bundle and contains some Zoom
+    category Starter is Kit
+    """
+  answer = """
+    Added:
+      LensSet
+      Starter
+
+    Removed:
+      レンズ
+
+    Equivalent categories:
+      was Lens = レンズ
+      now LensSet = Kit
+
+    Placements:
+      LensSet is now under Bundle
+      Starter is now under LensSet
+      Starter is now under Kit
+
+    """
+  expect_comparison("compare", older, newer, 1, answer)
+}
+
+test "compare exits with 4 only for a category that wasn't impossible before" with scenarios {
+  junk = "category Junk is nothing"
+  expect_comparison("compare", "category Junk", junk, 4, "Now impossible:\n  Junk\n")
+  expect_comparison("compare", junk, "category Junk", 1, "No longer impossible:\n  Junk\n")
+  expect_comparison("compare", junk, "", 1, "Removed:\n  Junk\n")
+  expect_comparison("compare", junk, junk, 0, "No changes.\n")
+}
+
+test "compare reports the mistakes of both files, and gives no answer" with scenarios {
+  with_tool(() => {
+    write_file("old", "category Zoom is Lense\n")
+    write_file("new", "category Lens\ncategory Zoom is Lnes\n")
+    in_old = "old:1:18: the category Lense isn't declared"
+    in_new = "new:2:18: the category Lnes isn't declared"
+    expect run_command("compare old new") == refusal("{in_old}\n{in_new}")
+    expect run_command("compare old kits") == refusal(in_old)
+    expect run_command("compare kits new") == refusal(in_new)
+    expect run_command("compare x new")
+      == refusal("categories: \"x\": no such file or folder\n{in_new}")
+  })
+}
+
+test "compare needs two files, and only one can be standard input" with scenarios {
+  with_tool(() => {
+    expect run_command("compare - -", input: "category Lens\n")
+      == refusal("categories: OLD and NEW can't both be standard input")
+    expect run_command(each("compare kits", "compare kits kits kits")).exit_code == 2
+  })
+}
+
 test "a file with mistakes gets no answer, and each one is reported" with scenarios {
   with_tool(() => {
     write_file("typos", "category 本 is 書籍\n\ncategory 本\n")
@@ -145,7 +271,7 @@ test "a file that can't be read, and a wrong command line" with scenarios {
 
 test "a reader that goes away ends the tool with 141" with scenarios {
   with_tool(() => {
-    process = start_command("classify kits")
+    process = start_command(each("classify kits", "compare kits kits"))
     process.close_output()
     expect process.wait_for_exit(1m) == 141
   })

@@ -28,9 +28,14 @@ expect_text err 'no such file or folder'
 expect_exit 0 "$PROGRAM" explain in ズーム レンズ
 expect_exit 1 "$PROGRAM" explain in レンズ ズーム
 
-# Lost output isn't mistaken for an answer, of either sort.
+printf 'category レンズ is nothing\ncategory ズーム is レンズ\n' > slip
+expect_exit 0 "$PROGRAM" compare in in
+expect_exit 1 "$PROGRAM" compare slip - < in
+expect_exit 4 "$PROGRAM" compare in slip
+
+# Lost output isn't mistaken for an answer, of any sort.
 if [ -c /dev/full ]; then
-  for arguments in "classify in" "explain in レンズ ズーム"; do
+  for arguments in "classify in" "explain in レンズ ズーム" "compare in in" "compare in slip"; do
     expect_exit 3 sh -c "\"\$PROGRAM\" $arguments > /dev/full"
     expect_text err 'the output is incomplete'
   done
