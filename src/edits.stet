@@ -1,0 +1,30 @@
+// Finds the lines that differ between two versions of a file.
+import ./definitions { LineNumber }
+import ./tokens { Token }
+
+// The edited lines of each version, whose words and marks no line of the other has.
+pub data Edits { older: Set<LineNumber>, newer: Set<LineNumber> }
+
+// Neither file may have a mistake.
+pub fn between(older: Str, newer: Str) -> Edits {
+  before = older.lines().map(line => wording(line))
+  after = newer.lines().map(line => wording(line))
+  Edits { older: only_in(before, after), newer: only_in(after, before) }
+}
+
+// Returns the line's words and marks, which are the same however they were written.
+fn wording(line: Str) -> List<Token> {
+  tokens.before_mistake(line).map(token => {
+    if token is :name(name) { Token.name(tokens.name_key(name)) } else { token }
+  })
+}
+
+fn only_in(own: [List<Token>], other: [List<Token>]) -> Set<LineNumber> {
+  known = Set.of(other)
+  var edited = Set<LineNumber>()
+  for index, line in own {
+    if not line.is_empty() and not known.has(line) { edited.add(index + 1) }
+  }
+
+  edited
+}
