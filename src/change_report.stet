@@ -1,24 +1,29 @@
 // Words how two versions of a catalog differ.
 import ./comparison { Comparison, Move, Shift }
-import ./names { NameId, Names }
+import ./definitions { LineNumber }
+import ./edits { Edits }
+import ./inference { Fact }
+import ./names { NameId }
 import ./report
 
-pub fn text(compared: Comparison) -> Text {
-  changes = compared.changes
+// With `edits`, each change points to those that are behind it.
+pub data Reporter { compared: read Comparison, edits: Edits? }
+
+pub fn Reporter.text(self) -> Text {
+  changes = @compared.changes
   if changes.is_empty() { return "No changes.\n" }
 
-  names = compared.names
   sections = [
-    ("Added", changes.added.map(name => names.text(name))),
-    ("Removed", changes.removed.map(name => names.text(name))),
-    ("Now impossible", changes.now_impossible.map(name => names.text(name))),
-    ("No longer impossible", changes.no_longer_impossible.map(name => names.text(name))),
+    ("Added", changes.added.map(name => @name(name))),
+    ("Removed", changes.removed.map(name => @name(name))),
+    ("Now impossible", changes.now_impossible.map(name => @now_impossible(name))),
+    ("No longer impossible", changes.no_longer_impossible.map(name => @no_longer_impossible(name))),
     (
       "Equivalent categories",
-      changes.old_groups.map(members => "was {equation(names, members)}")
-        + changes.new_groups.map(members => "now {equation(names, members)}"),
+      changes.old_groups.map(members => "was {@equation(members)}")
+        + changes.new_groups.map(members => "now {@equation(members)}"),
     ),
-    ("Placements", changes.moves.map(move => sentence(names, move))),
+    ("Placements", changes.moves.map(move => @placement(move))),
   ]
 
   sections
@@ -27,12 +32,28 @@ pub fn text(compared: Comparison) -> Text {
     .join("\n")
 }
 
-fn equation(names: Names, members: [NameId]) -> Text {
-  members.map(name => names.text(name)).join(" = ")
+fn Reporter.name(self, name: NameId) -> Text { @compared.names.text(name) }
+
+fn Reporter.now_impossible(self, name: NameId) -> Text {
+  @name(name) + @new_lines(@compared.newer.impossibility(name))
 }
 
-fn sentence(names: Names, move: Move) -> Text {
-  "{names.text(move.narrow)} {verb(move.shift)} {names.text(move.broad)}"
+fn Reporter.no_longer_impossible(self, name: NameId) -> Text {
+  @name(name) + @old_lines(@compared.older.impossibility(name))
+}
+
+fn Reporter.equation(self, members: [NameId]) -> Text {
+  members.map(name => @name(name)).join(" = ")
+}
+
+fn Reporter.placement(self, move: Move) -> Text {
+  why = match move.shift {
+    :now_under => @new_lines(@compared.newer.placement(move.narrow, move.broad))
+    :no_longer_under => @old_lines(@compared.older.placement(move.narrow, move.broad))
+    :now_directly_under | :no_longer_directly_under => ""
+  }
+
+  "{@name(move.narrow)} {verb(move.shift)} {@name(move.broad)}{why}"
 }
 
 table verb(shift: Shift) -> Str {
@@ -40,4 +61,21 @@ table verb(shift: Shift) -> Str {
   :now_directly_under       => "is now directly under"
   :no_longer_under          => "is no longer under"
   :no_longer_directly_under => "is no longer directly under"
+}
+
+fn Reporter.new_lines(self, goal: Fact) -> Text {
+  found = @edits else return ""
+  pointer("new", edits.behind(@compared.newer.deduced, goal, found.newer))
+}
+
+fn Reporter.old_lines(self, goal: Fact) -> Text {
+  found = @edits else return ""
+  pointer("old", edits.behind(@compared.older.deduced, goal, found.older))
+}
+
+fn pointer(file: Str, lines: [LineNumber]) -> Text {
+  if lines.is_empty() { return "" }
+
+  noun = if lines.size == 1 { "line" } else { "lines" }
+  "  ({file} {noun} {lines.map(line => "{line}").join(", ")})"
 }

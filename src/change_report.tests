@@ -1,11 +1,14 @@
+import ./answer
+import ./explanation { Explainer }
 import ./model
 import ./parser
 import ./reasoner
 
-fn printed(older: Str, newer: Str) -> Text {
+fn printed(older: Str, newer: Str, why: Bool = false) -> Text {
   before = reasoner.deduce(parser.parse(older))
   after = reasoner.deduce(parser.parse(newer))
-  text(Comparison.new(before, after))
+  compared = Comparison.new(before, after)
+  Reporter { compared, edits: if why { edits.between(older, newer) } else { none } }.text()
 }
 
 test "two empty files have no changes" { expect printed("", "# Nothing yet.") == "No changes.\n" }
@@ -169,9 +172,9 @@ test "the printed changes are just the model's on random revisions" {
   var answers = List<Text>()
   for seed in 0..1000 {
     (older, newer) = model.random_versions(seed)
-    answer = printed(older.text(), newer.text())
-    expect answer == plain_answer(plain(older), plain(newer))
-    answers.push(answer)
+    text = printed(older.text(), newer.text())
+    expect text == plain_answer(plain(older), plain(newer))
+    answers.push(text)
   }
 
   // The revisions do reach each sort of line.
@@ -188,5 +191,81 @@ test "the printed changes are just the model's on random revisions" {
     "is no longer under",
     "is no longer directly under",
   ]
-  for sort in sorts { expect answers.count(answer => answer.contains(sort)) > 20 }
+  for sort in sorts { expect answers.count(text => text.contains(sort)) > 20 }
+}
+
+// Returns the lines under "Definitions used" in what `explain` prints.
+fn cited_by_explain(source: Str, narrow: Str, broad: Str?) -> List<Int> {
+  deduced = reasoner.deduce(parser.parse(source))
+  ids = [narrow, broad else narrow].filter_map(name => {
+    deduced.stated.find_category(name.trim_chars("\""))
+  })
+
+  findings = if broad is none {
+    answer.about_category(deduced, ids[0])
+  } else {
+    answer.about_placement(deduced, ids[0], ids[1])
+  }
+
+  text = Explainer { deduced, source: source.lines() }.text(findings)
+  text.lines().filter_map(line => (try line.strip_prefix("    line ")).cut(':').0.to_int())
+}
+
+// Returns what --why should append to a placement in `own`, or to an impossibility if there's no
+// `broad`. The model checks that those lines and the unedited ones are enough.
+fn plain_why(file: Str, own: model.Catalog, other: Str, narrow: Str, broad: Str?) -> Text {
+  source = own.text()
+  lines = source.lines()
+  unedited =
+    List.filled_by(lines.size, at => at + 1).filter(number => other.lines().has(lines[number - 1]))
+  named = cited_by_explain(source, narrow, broad).filter(number => not unedited.has(number))
+
+  market = own.only(unedited + named).market_for(narrow)
+  expect if broad is some(name) {
+    market.is_under(narrow, name)
+  } else {
+    market.is_impossible(narrow)
+  }
+
+  match named {
+    [] => ""
+    [only] => "  ({file} line {only})"
+    else => "  ({file} lines {named.map(number => "{number}").join(", ")})"
+  }
+}
+
+fn plain_answer_with_why(older: model.Catalog, newer: model.Catalog) -> Text {
+  without_why = plain_answer(plain(older), plain(newer))
+  var text = "", title = ""
+  for line in without_why.lines() {
+    if not line.starts_with(" ") { title = line }
+    why = match line.words().list() {
+      [name] if title == "Now impossible:" => plain_why("new", newer, older.text(), name, none)
+      [name] if title == "No longer impossible:" =>
+        plain_why("old", older, newer.text(), name, none)
+      [name, "is", "now", "under", broad] => plain_why("new", newer, older.text(), name, broad)
+      [name, "is", "no", "longer", "under", broad] => {
+        plain_why("old", older, newer.text(), name, broad)
+      }
+      else => ""
+    }
+
+    text.add("{line}{why}\n")
+  }
+
+  text
+}
+
+test "--why names the edited lines that explain cites, and with the unedited ones they're enough" {
+  var answers = List<Text>()
+  for seed in 1000..1500 {
+    (older, newer) = model.random_versions(seed)
+    text = printed(older.text(), newer.text(), why: true)
+    expect text == plain_answer_with_why(older, newer)
+    answers.push(text)
+  }
+
+  for sort in ["(new line ", "(new lines ", "(old line ", "(old lines "] {
+    expect answers.count(text => text.contains(sort)) > 20
+  }
 }

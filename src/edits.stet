@@ -1,5 +1,8 @@
-// Finds the lines that differ between two versions of a file.
+// Finds the lines that differ between two versions of a file, and those that a fact rests on.
 import ./definitions { LineNumber }
+import ./inference { Fact }
+import ./numbering
+import ./reasoner { Deductions }
 import ./tokens { Token }
 
 // The edited lines of each version, whose words and marks no line of the other has.
@@ -10,6 +13,11 @@ pub fn between(older: Str, newer: Str) -> Edits {
   before = older.lines().map(line => wording(line))
   after = newer.lines().map(line => wording(line))
   Edits { older: only_in(before, after), newer: only_in(after, before) }
+}
+
+// Returns the edited lines among those that `explain` cites for the goal, in order.
+pub fn behind(deduced: Deductions, goal: Fact, edited: Set<LineNumber>) -> List<LineNumber> {
+  numbering.lines_cited(numbering.steps_to(deduced, goal)).filter(line => edited.has(line))
 }
 
 // Returns the line's words and marks, which are the same however they were written.

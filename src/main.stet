@@ -3,9 +3,10 @@ import cli
 import io
 import system
 import ./answer
-import ./change_report
+import ./change_report { Reporter }
 import ./comparison { Changes, Comparison }
 import ./definitions { Definitions }
+import ./edits
 import ./explanation { Explainer }
 import ./meaning { follows }
 import ./parser
@@ -20,7 +21,11 @@ type Command =
   // show why CATEGORY falls under BROADER, or else why it's placed as it is
   | explain(file: cli.FileOrDash, category: Text, broader: Text?)
   // show how two versions of a catalog differ in what's deduced
-  | compare(old: cli.FileOrDash, new: cli.FileOrDash)
+  | compare(old: cli.FileOrDash, new: cli.FileOrDash, CompareOptions)
+
+data CompareOptions {
+  why: Bool,  // point to the edited lines behind each change
+}
 
 Command is cli.Cli
 
@@ -50,7 +55,7 @@ fn run(command: Command) -> u8 {
       0
     }
     :explain(file, category, broader) => explain(file, category, broader)
-    :compare(old_file, new_file) => compare(old_file, new_file)
+    :compare(old_file, new_file, options) => compare(old_file, new_file, options.why)
   }
 }
 
@@ -82,7 +87,7 @@ fn explain(file: cli.FileOrDash, category: Str, broader: Str?) -> u8 {
   if findings.any(finding => finding is :does_not_follow(_, _)) { does_not_follow } else { 0 }
 }
 
-fn compare(old_file: cli.FileOrDash, new_file: cli.FileOrDash) -> u8 {
+fn compare(old_file: cli.FileOrDash, new_file: cli.FileOrDash, why: Bool) -> u8 {
   if old_file.path() is none and new_file.path() is none {
     fail stop(bad_input, "OLD and NEW can't both be standard input")
   }
@@ -91,10 +96,11 @@ fn compare(old_file: cli.FileOrDash, new_file: cli.FileOrDash) -> u8 {
   (some(older), some(newer)) = (load(old_file, edit messages), load(new_file, edit messages))
     else fail Stopped { exit_code: bad_input, messages }
 
-  before = reasoner.deduce(older)
-  after = reasoner.deduce(newer)
+  edited = if why { edits.between(older.source, newer.source) } else { none }
+  before = reasoner.deduce(older.stated)
+  after = reasoner.deduce(newer.stated)
   compared = Comparison.new(before, after)
-  print(change_report.text(compared))
+  print(Reporter { compared, edits: edited }.text())
   exit_code_for(compared.changes)
 }
 
@@ -103,9 +109,15 @@ fn exit_code_for(changes: Changes) -> u8 {
   if changes.is_empty() { 0 } else { changed }
 }
 
+data Loaded { source: Text, stated: Definitions }
+
 // If the file can't be used, this adds why to the messages, so that the next one is checked too.
-fn load(file: cli.FileOrDash, edit messages: List<Text>) -> Definitions? {
-  parse(file, read(file)) catch stopped {
+fn load(file: cli.FileOrDash, edit messages: List<Text>) -> Loaded? {
+  {
+    source = read(file)
+    stated = parse(file, source)
+    Loaded { source, stated }
+  } catch stopped {
     messages.extend(stopped.messages)
     none
   }

@@ -210,6 +210,147 @@ test "compare isn't flooded by a duplicate that's added or removed" with scenari
   expect_comparison("compare", older, newer, 1, answer)
 }
 
+test "compare finds no change in a file that's only been tidied" with scenarios {
+  older = """
+    relation contains
+    category Bundle
+    category ｶﾒﾗ
+    category lens
+    category Zoom is lens
+    category Kit means Bundle and contains some ｶﾒﾗ and contains some lens
+    category レンズセット means Kit
+    category Odd is nothing
+    """
+  newer = """
+    # Tidied.
+    category Odd is カメラ and Lens
+    category レンズセット means contains some Lens and contains some カメラ and Bundle
+    category Kit means レンズセット
+    category Zoom
+    category Lens
+    category カメラ
+    category Bundle
+    every Zoom is Lens
+    exclusive カメラ、Lens
+    relation contains
+    """
+  answer = "No changes.\n"
+  expect_comparison("compare --why", older, newer, 0, answer)
+}
+
+test "compare exits with 4 if a category is now impossible, and --why finds the slip"
+    with scenarios {
+  older = """
+    relation contains
+    category Bundle
+    category Single
+    exclusive Bundle, Single
+    category Lens is Single
+    category Zoom is Lens
+    category Lot is Bundle and contains some Zoom
+    category Set is Bundle and Single
+    category Junk is nothing
+    category Gone is nothing
+    """
+  newer = """
+    # Spring edits
+    relation contains
+    category Bundle
+    category Single
+    exclusive Bundle、Single   # never both
+    category Lens is Single
+    category Zoom is Lens
+    category Lot is Bundle and contains some Zoom
+    category Set is Bundle
+    category Junk is nothing
+    every Lens is Bundle
+    category Macro is Lens
+    """
+  answer = """
+    Added:
+      Macro
+
+    Removed:
+      Gone
+
+    Now impossible:
+      Lens  (new line 11)
+      Zoom  (new line 11)
+      Lot  (new line 11)
+      Macro  (new lines 11, 12)
+
+    No longer impossible:
+      Set  (old line 8)
+
+    Placements:
+      Set is now under Bundle  (new line 9)
+
+    """
+  expect_comparison("compare --why", older, newer, 4, answer)
+}
+
+test "--why names the old lines that a lost placement rested on" with scenarios {
+  older = """
+    relation contains
+    transitive contains
+    category Bundle
+    category Lens
+    category Box is contains some Lens
+    category Kit means Bundle and contains some Lens
+    category LensSet means Bundle and contains some Lens
+    category Starter is Bundle and contains some Lens
+    category Boxed is Bundle and contains some Box
+    """
+  newer = """
+    relation contains
+    category Bundle
+    category LENS
+    category Box is contains some Lens
+    category Kit means Bundle and contains some "lens"
+    category LensSet is Bundle and contains some Lens
+    category Starter is Bundle and contains some Lens
+    category Boxed is Bundle and contains some Box
+    """
+  answer = """
+    Equivalent categories:
+      was Kit = LensSet
+
+    Placements:
+      LensSet is no longer directly under Bundle
+      LensSet is now directly under Kit
+      Starter is no longer under LensSet  (old line 7)
+      Boxed is now directly under Bundle
+      Boxed is no longer under Kit  (old line 2)
+      Boxed is no longer under LensSet  (old lines 2, 7)
+
+    """
+  expect_comparison("compare --why", older, newer, 1, answer)
+}
+
+test "--why names no line for a placement that only an exclusion had hidden" with scenarios {
+  older = """
+    category New
+    category Used
+    category Refurbished is New and Used
+    exclusive New, Used
+    """
+  newer = """
+    category New
+    category Used
+    category Refurbished is New and Used
+    """
+  answer = """
+    No longer impossible:
+      Refurbished  (old line 4)
+
+    Placements:
+      Refurbished is now under New
+      Refurbished is now under Used
+
+    """
+  expect_comparison("compare --why", older, newer, 1, answer)
+}
+
 test "compare exits with 4 only for a category that wasn't impossible before" with scenarios {
   junk = "category Junk is nothing"
   expect_comparison("compare", "category Junk", junk, 4, "Now impossible:\n  Junk\n")

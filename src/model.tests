@@ -167,6 +167,11 @@ pub fn Catalog.text(self) -> Text {
   lines.join("\n")
 }
 
+// Returns the catalog with just the lines that have these numbers.
+pub fn Catalog.only(self, lines: [Int]) -> Catalog {
+  Catalog { statements: lines.map(line => @statements[line - 1]) }
+}
+
 pub fn declarations() -> Text { bare_catalog().text() + "\n" }
 
 // Returns the names in the order that they're declared.
@@ -186,6 +191,8 @@ pub type Market {
 }
 
 pub fn Catalog.market(self) -> Market { @market_with(@categories().map(name => Kind.named(name))) }
+
+pub fn Catalog.market_for(self, name: Str) -> Market { @market_with([:named(name)]) }
 
 fn Catalog.market_with(self, kinds: [Kind]) -> Market {
   var market = Market {}, before = -1

@@ -1,5 +1,6 @@
 // What's deduced in one version of a catalog, asked by the names that both versions share.
 import ./grouping { Group, Grouping }
+import ./inference { Fact }
 import ./names { NameId, Roster }
 import ./reasoner { Deductions }
 import ./terms { TermId }
@@ -35,6 +36,13 @@ pub fn Version.falls_under(self, narrow: NameId, broad: NameId) -> Bool {
   @is_possible(narrow)
     and @declares(broad)
     and @deduced.falls_under(@roster.categories[narrow], @roster.categories[broad])
+}
+
+// These two state a fact in this version's own terms, so that it can be derived.
+pub fn Version.impossibility(self, name: NameId) -> Fact { :impossible(@roster.categories[name]) }
+
+pub fn Version.placement(self, narrow: NameId, broad: NameId) -> Fact {
+  :under(@roster.categories[narrow], @roster.categories[broad])
 }
 
 // Returns the direct parents by all of their names.
