@@ -4,6 +4,7 @@ import ./definitions { LineNumber }
 import ./edits { Edits }
 import ./inference { Fact }
 import ./names { NameId }
+import ./numbering { is_goal }
 import ./report
 
 // With `edits`, each change points to those that are behind it.
@@ -64,11 +65,15 @@ table verb(shift: Shift) -> Str {
 }
 
 fn Reporter.new_lines(self, goal: Fact) -> Text {
+  proved require is_goal(@compared.newer.deduced, goal)
+
   found = @edits else return ""
   pointer("new", edits.behind(@compared.newer.deduced, goal, found.newer))
 }
 
 fn Reporter.old_lines(self, goal: Fact) -> Text {
+  proved require is_goal(@compared.older.deduced, goal)
+
   found = @edits else return ""
   pointer("old", edits.behind(@compared.older.deduced, goal, found.older))
 }

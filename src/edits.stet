@@ -1,7 +1,7 @@
 // Finds the lines that differ between two versions of a file, and those that a fact rests on.
 import ./definitions { LineNumber }
 import ./inference { Fact }
-import ./numbering
+import ./numbering { is_goal }
 import ./reasoner { Deductions }
 import ./tokens { Token }
 
@@ -17,6 +17,8 @@ pub fn between(older: Str, newer: Str) -> Edits {
 
 // Returns the edited lines among those that `explain` cites for the goal, in order.
 pub fn behind(deduced: Deductions, goal: Fact, edited: Set<LineNumber>) -> List<LineNumber> {
+  proved require is_goal(deduced, goal)
+
   numbering.lines_cited(numbering.steps_to(deduced, goal)).filter(line => edited.has(line))
 }
 

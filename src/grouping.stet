@@ -76,6 +76,7 @@ pub spec fn are_impossible(stated: Definitions, categories: [TermId]) -> Bool {
 pub fn group(deduced: Deductions) -> Grouping {
   spec stated = deduced.stated
   claim are_groups(stated, result.groups) and are_impossible(stated, result.impossible)
+  claim are_leaders(stated, result.leaders)
 
   Gathered { places, leaders, impossible } = gather(deduced)
   var groups = Map<TermId, Group>()
@@ -105,7 +106,7 @@ spec fn are_placed(stated: Definitions, places: Map<TermId, Group>) -> Bool {
   }
 }
 
-spec fn are_leaders(stated: Definitions, leaders: Map<TermId, TermId>) -> Bool {
+pub spec fn are_leaders(stated: Definitions, leaders: Map<TermId, TermId>) -> Bool {
   every category: TermId {
     if is_possible(stated, category) {
       leaders.get(category) is some(leader)

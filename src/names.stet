@@ -12,12 +12,25 @@ pub type Roster {
   pub readonly names: Map<TermId, NameId> = Map(),
 }
 
+// Whether the roster has each of the categories under a name of its own, and nothing else.
+pub spec fn is_roster(stated: Definitions, roster: Roster) -> Bool {
+  (every category: TermId { roster.names.has(category) == stated.is_category(category) })
+    and are_inverse(roster)
+}
+
+pub spec fn are_inverse(roster: Roster) -> Bool {
+  (every name, category in roster.categories { roster.names.get(category) == name })
+    and every category, name in roster.names { roster.categories.get(name) == category }
+}
+
 // `ids` is kept by `tokens.name_key`, and `spellings` has each name as it was first added.
 pub type Names { ids: Map<Text, NameId> = Map(), spellings: List<Text> = [] }
 
 pub data Matching { names: Names, older: Roster, newer: Roster }
 
 pub fn match_up(older: Definitions, newer: Definitions) -> Matching {
+  claim is_roster(older, result.older) and is_roster(newer, result.newer)
+
   var names = Names {}
 
   // The newer version goes first, so that it decides each name's spelling and order.
@@ -29,8 +42,15 @@ pub fn match_up(older: Definitions, newer: Definitions) -> Matching {
 pub fn Names.text(self, name: NameId) -> Text { tokens.written(@spellings[Int(name)]) }
 
 fn Names.enroll(edit self, stated: Definitions) -> Roster {
+  claim is_roster(stated, result)
+
   var roster = Roster {}
-  for category in stated.terms.ids() {
+  for at, category in stated.terms.ids() {
+    invariant are_inverse(roster)
+    invariant every id: TermId {
+      roster.names.has(id) == (Int(id) < at and stated.is_category(id))
+    }
+
     some(:category(spelling)) = stated.terms.get(category) else continue
     name = @add(spelling)
     if roster.categories.has(name) { panic("the parser refuses a name that's declared twice") }
