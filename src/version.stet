@@ -49,6 +49,7 @@ pub spec fn is_ancestor(version: Version, narrow: NameId, broad: NameId) -> Bool
 }
 
 pub spec fn is_parent(version: Version, narrow: NameId, broad: NameId) -> Bool {
+  opaque
   is_ancestor(version, narrow, broad) and every between: NameId {
     not (is_ancestor(version, narrow, between) and is_ancestor(version, between, broad))
   }
@@ -235,8 +236,29 @@ fn Version.named(self, categories: [TermId]) -> List<NameId> {
   categories.map(category => @roster.names[category])
 }
 
-// Two possible categories have the same leader exactly when they're equivalent.
-pub fn Version.leader(self, name: NameId) -> TermId { @leaders[@roster.categories[name]] }
+// Returns those of the names that aren't equivalent to any of the others.
+pub fn Version.unlike(self, names: [NameId], others: [NameId]) -> List<NameId> {
+  proved require every name in names { is_possible(self, name) }
+  proved require every other in others { is_possible(self, other) }
+
+  claim every name: NameId {
+    result.has(name)
+      == (names.has(name) and not any other in others { is_equivalent(self, other, name) })
+  }
+
+  prove every name in names {
+    every other in others {
+      (@leader(other) == @leader(name)) == is_equivalent(self, other, name)
+    }
+  } by {
+    share_a_leader(self, other, name)
+  }
+
+  taken = Set.of(others.map(other => @leader(other)))
+  names.filter(name => not taken.has(@leader(name)))
+}
+
+fn Version.leader(self, name: NameId) -> TermId { @leaders[@roster.categories[name]] }
 
 pub proof fn broader_is_possible(version: Version, narrow: NameId, broad: NameId) {
   about is_under(version, narrow, broad)
@@ -252,6 +274,21 @@ pub proof fn equivalent_is_parent(version: Version, name: NameId, parent: NameId
   require is_parent(version, name, parent), is_equivalent(version, parent, other)
 
   claim is_parent(version, name, other)
+}
+
+pub proof fn is_group_of(version: Version, members: [NameId], name: NameId) {
+  require is_group(version, members), members.has(name)
+
+  claim every other: NameId { members.has(other) == is_equivalent(version, name, other) }
+}
+
+proof fn share_a_leader(version: Version, name: NameId, other: NameId) {
+  require is_possible(version, name), is_possible(version, other)
+
+  claim (version.leader(name) == version.leader(other)) == is_equivalent(version, name, other)
+
+  under_by_category(version, name, other)
+  under_by_category(version, other, name)
 }
 
 proof fn parent_by_category(version: Version, narrow: NameId, broad: NameId) {
