@@ -11,6 +11,8 @@ import ./report
 pub data Reporter { compared: read Comparison, edits: Edits? }
 
 pub fn Reporter.text(self) -> Text {
+  claim terminates
+
   changes = @compared.changes
   if changes.is_empty() { return "No changes.\n" }
 

@@ -107,6 +107,7 @@ pub spec fn duplicates_kept_parent(
 
 pub fn Comparison.new(before: Deductions, after: Deductions) -> Comparison {
   claim identical(result.older.deduced, before) and identical(result.newer.deduced, after)
+  claim terminates
 
   matching = names.match_up(before.stated, after.stated)
   older = Version.new(before, matching.older)

@@ -1,6 +1,7 @@
 // Finds the lines that differ between two versions of a file, and those that a fact rests on.
-import ./definitions { LineNumber }
+import ./definitions { Definitions, LineNumber }
 import ./inference { Fact }
+import ./meaning { World, is_true, keeps_line }
 import ./numbering { is_goal }
 import ./reasoner { Deductions }
 import ./tokens { Token }
@@ -10,16 +11,57 @@ pub data Edits { older: Set<LineNumber>, newer: Set<LineNumber> }
 
 // Neither file may have a mistake.
 pub fn between(older: Str, newer: Str) -> Edits {
+  claim terminates
+
   before = older.lines().map(line => wording(line))
   after = newer.lines().map(line => wording(line))
   Edits { older: only_in(before, after), newer: only_in(after, before) }
+}
+
+// Whether the world obeys the named lines and the unedited ones, whatever it does about the others.
+pub spec fn keeps_named_and_unedited(
+  stated: Definitions,
+  world: World,
+  named: [LineNumber],
+  edited: Set<LineNumber>,
+) -> Bool {
+  every line: LineNumber {
+    if named.has(line) or not edited.has(line) { keeps_line(stated, world, line) }
+  }
 }
 
 // Returns the edited lines among those that `explain` cites for the goal, in order.
 pub fn behind(deduced: Deductions, goal: Fact, edited: Set<LineNumber>) -> List<LineNumber> {
   proved require is_goal(deduced, goal)
 
-  numbering.lines_cited(numbering.steps_to(deduced, goal)).filter(line => edited.has(line))
+  spec stated = deduced.stated
+  claim every line in result { edited.has(line) }
+
+  // With the unedited lines, these are enough for the goal to follow.
+  claim every world: World {
+    if keeps_named_and_unedited(stated, world, result, edited) {
+      is_true(stated.terms, world, goal)
+    }
+  }
+
+  steps = numbering.steps_to(deduced, goal)
+  cited = numbering.lines_cited(steps)
+  named = cited.filter(line => edited.has(line))
+  prove every world: World {
+    if keeps_named_and_unedited(stated, world, named, edited) { is_true(stated.terms, world, goal) }
+  } by {
+    prove every step in steps { step.line is none or keeps_line(stated, world, step.line) } by {
+      if step.line is some(line) {
+        prove cited.has(line)
+        prove named.has(line) or not edited.has(line)
+        prove keeps_line(stated, world, line)
+      }
+    }
+
+    numbering.cited_lines_suffice(stated, steps, world, steps.size)
+  }
+
+  named
 }
 
 // Returns the line's words and marks, which are the same however they were written.

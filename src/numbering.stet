@@ -74,6 +74,27 @@ pub fn lines_cited(steps: [NumberedStep]) -> List<LineNumber> {
   Set.of(steps.filter_map(step => step.line)).keys().sorted()
 }
 
+// The first `count` steps of an argument are true wherever the lines that it cites are.
+pub proof fn cited_lines_suffice(
+  stated: Definitions,
+  steps: [NumberedStep],
+  world: World,
+  count: Int,
+) {
+  require is_argument(stated, steps), 0 <= count <= steps.size
+  require every step in steps { step.line is none or keeps_line(stated, world, step.line) }
+  decreases count
+
+  claim every at in 0..count { is_true(stated.terms, world, steps[at].fact) }
+
+  if count > 0 {
+    cited_lines_suffice(stated, steps, world, count - 1)
+    prove is_justified(stated, steps[..count - 1], steps[count - 1])
+    prove are_true(stated.terms, world, steps[..count - 1], steps[count - 1].cited)
+    prove keeps_line(stated, world, steps[count - 1].line)
+  }
+}
+
 // Whether the printed steps with these numbers are enough for the fact.
 spec fn rests_on(terms: Terms, shown: [NumberedStep], cited: [Int], fact: Fact) -> Bool {
   are_among(shown, cited) and every world: World {
