@@ -4,15 +4,18 @@ import io
 import system
 import ./answer
 import ./change_report { Reporter }
-import ./comparison { Changes, Comparison }
+import ./comparison { Comparison }
 import ./definitions { Definitions }
 import ./edits
 import ./explanation { Explainer }
+import ./faithfulness { are_alike, is_empty_if_alike }
 import ./meaning { follows }
+import ./names { NameId }
 import ./parser
 import ./reasoner
 import ./report
 import ./terms { TermId }
+import ./version { is_impossible }
 
 // Deduces which categories of listing fall under which others, from their definitions.
 type Command =
@@ -40,6 +43,7 @@ data Stopped { exit_code: u8, messages: List<Text> }
 
 fn main() -> u8 {
   claim every explain(_, _, _) returned exit_code { result == exit_code }
+  claim every compare(_, _, _) returned exit_code { result == exit_code }
 
   command = cli.read<Command>("categories") catch e { return cli.report(e) }
   run(command) catch stopped {
@@ -88,6 +92,8 @@ fn explain(file: cli.FileOrDash, category: Str, broader: Str?) -> u8 {
 }
 
 fn compare(old_file: cli.FileOrDash, new_file: cli.FileOrDash, why: Bool) -> u8 {
+  claim if succeeds { exit_code_for(_) returned result }
+
   if old_file.path() is none and new_file.path() is none {
     fail stop(bad_input, "OLD and NEW can't both be standard input")
   }
@@ -101,10 +107,20 @@ fn compare(old_file: cli.FileOrDash, new_file: cli.FileOrDash, why: Bool) -> u8 
   after = reasoner.deduce(newer.stated)
   compared = Comparison.new(before, after)
   print(Reporter { compared, edits: edited }.text())
-  exit_code_for(compared.changes)
+  exit_code_for(compared)
 }
 
-fn exit_code_for(changes: Changes) -> u8 {
+fn exit_code_for(compared: Comparison) -> u8 {
+  spec is_slip = any name: NameId {
+    is_impossible(compared.newer, name) and not is_impossible(compared.older, name)
+  }
+
+  claim result
+    == if is_slip { 4 } else if are_alike(compared.older, compared.newer) { 0 } else { 1 }
+
+  changes = compared.changes
+  proof is_empty_if_alike(compared)
+  prove if changes.now_impossible.first() is some(name) { is_impossible(compared.newer, name) }
   if not changes.now_impossible.is_empty() { return now_impossible }
   if changes.is_empty() { 0 } else { changed }
 }
