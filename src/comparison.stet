@@ -1,5 +1,5 @@
 // All that `compare` says, before it's worded.
-import ./names { NameId, Names }
+import ./names { NameId, Names, are_matched }
 import ./reasoner { Deductions }
 import ./version {
   Version, is_declared, is_equivalent, is_group, is_impossible, is_parent, is_possible, is_under,
@@ -107,6 +107,7 @@ pub spec fn duplicates_kept_parent(
 
 pub fn Comparison.new(before: Deductions, after: Deductions) -> Comparison {
   claim identical(result.older.deduced, before) and identical(result.newer.deduced, after)
+  claim are_matched(before.stated, result.older.roster, after.stated, result.newer.roster)
   claim terminates
 
   matching = names.match_up(before.stated, after.stated)

@@ -72,6 +72,13 @@ fn wording(line: Str) -> List<Token> {
 }
 
 fn only_in(own: [List<Token>], other: [List<Token>]) -> Set<LineNumber> {
+  claim every number: LineNumber {
+    result.has(number)
+      == (1 <= number <= own.size
+        and not own[number - 1].is_empty()
+        and not other.has(own[number - 1]))
+  }
+
   known = Set.of(other)
   var edited = Set<LineNumber>()
   for index, line in own {

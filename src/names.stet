@@ -23,13 +23,41 @@ pub spec fn are_inverse(roster: Roster) -> Bool {
     and every category, name in roster.names { roster.categories.get(name) == category }
 }
 
+// Whether two categories share an id exactly when they have the same name.
+pub spec fn are_matched(
+  older: Definitions,
+  in_older: Roster,
+  newer: Definitions,
+  in_newer: Roster,
+) -> Bool {
+  every before, name in in_older.names {
+    every after, other in in_newer.names {
+      (name == other) == (key_of(older, before) == key_of(newer, after))
+    }
+  }
+}
+
+pub spec fn key_of(stated: Definitions, category: TermId) -> Text? {
+  if stated.terms.get(category) is some(:category(spelling)) {
+    tokens.name_key(spelling)
+  } else {
+    none
+  }
+}
+
 // `ids` is kept by `tokens.name_key`, and `spellings` has each name as it was first added.
 pub type Names { ids: Map<Text, NameId> = Map(), spellings: List<Text> = [] }
+  claim every _, name in @ids { Int(name) < @spellings.size }
+  // No two keys share an id.
+  claim every key, name in @ids {
+    every other_key, other in @ids { name != other or key == other_key }
+  }
 
 pub data Matching { names: Names, older: Roster, newer: Roster }
 
 pub fn match_up(older: Definitions, newer: Definitions) -> Matching {
   claim is_roster(older, result.older) and is_roster(newer, result.newer)
+  claim are_matched(older, result.older, newer, result.newer)
 
   var names = Names {}
 
@@ -43,10 +71,20 @@ pub fn Names.text(self, name: NameId) -> Text { tokens.written(@spellings[Int(na
 
 fn Names.enroll(edit self, stated: Definitions) -> Roster {
   claim is_roster(stated, result)
+  claim every category, name in result.names {
+    key_of(stated, category) is some(key) and @ids.get(key) == name
+  }
+
+  claim every key, name in old @ids { @ids.get(key) == name }
 
   var roster = Roster {}
   for at, category in stated.terms.ids() {
     invariant are_inverse(roster)
+    invariant every id, name in roster.names {
+      key_of(stated, id) is some(key) and @ids.get(key) == name
+    }
+
+    invariant every key, name in old @ids { @ids.get(key) == name }
     invariant every id: TermId {
       roster.names.has(id) == (Int(id) < at and stated.is_category(id))
     }
@@ -63,6 +101,9 @@ fn Names.enroll(edit self, stated: Definitions) -> Roster {
 
 // Returns the name's id, and gives it one if it's new.
 fn Names.add(edit self, spelling: Str) -> NameId {
+  claim @ids.get(tokens.name_key(spelling)) == result
+  claim every key, name in old @ids { @ids.get(key) == name }
+
   key = tokens.name_key(spelling)
   if @ids.get(key) is some(known) { return known }
   name = NameId(u32(@spellings.size))
