@@ -51,11 +51,7 @@ pub fn behind(deduced: Deductions, goal: Fact, edited: Set<LineNumber>) -> List<
     if keeps_named_and_unedited(stated, world, named, edited) { is_true(stated.terms, world, goal) }
   } by {
     prove every step in steps { step.line is none or keeps_line(stated, world, step.line) } by {
-      if step.line is some(line) {
-        prove cited.has(line)
-        prove named.has(line) or not edited.has(line)
-        prove keeps_line(stated, world, line)
-      }
+      if step.line is some(line) { prove cited.has(line) }
     }
 
     numbering.cited_lines_suffice(stated, steps, world, steps.size)

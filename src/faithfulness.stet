@@ -93,10 +93,7 @@ proof fn alike_is_empty(compared: Comparison) {
   prove changes.added.first() is none and changes.removed.first() is none
   prove changes.now_impossible.first() is none and changes.no_longer_impossible.first() is none
   prove changes.old_groups.first() is none and changes.new_groups.first() is none
-  if changes.moves.first() is some(move) {
-    prove is_parent(older, move.narrow, move.broad) == is_parent(newer, move.narrow, move.broad)
-    prove comparison.is_move(older, newer, move)
-  }
+  if changes.moves.first() is some(move) { prove comparison.is_move(older, newer, move) }
 }
 
 proof fn empty_is_alike(compared: Comparison) {

@@ -87,12 +87,7 @@ pub proof fn cited_lines_suffice(
 
   claim every at in 0..count { is_true(stated.terms, world, steps[at].fact) }
 
-  if count > 0 {
-    cited_lines_suffice(stated, steps, world, count - 1)
-    prove is_justified(stated, steps[..count - 1], steps[count - 1])
-    prove are_true(stated.terms, world, steps[..count - 1], steps[count - 1].cited)
-    prove keeps_line(stated, world, steps[count - 1].line)
-  }
+  if count > 0 { cited_lines_suffice(stated, steps, world, count - 1) }
 }
 
 // Whether the printed steps with these numbers are enough for the fact.

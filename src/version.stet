@@ -299,16 +299,6 @@ proof fn parent_by_category(version: Version, narrow: NameId, broad: NameId) {
     == grouping.is_parent(version.deduced.stated, categories[narrow], categories[broad])
 
   stated = version.deduced.stated
-  ancestor_by_category(version, narrow, broad)
-  prove every between: NameId {
-    if is_ancestor(version, narrow, between) and is_ancestor(version, between, broad) {
-      not grouping.is_parent(stated, categories[narrow], categories[broad])
-    }
-  } by {
-    broader_is_possible(version, narrow, between)
-    ancestor_by_category(version, narrow, between)
-    ancestor_by_category(version, between, broad)
-  }
 
   prove every between: TermId {
     if placement.is_ancestor(stated, categories[narrow], between)
@@ -318,8 +308,6 @@ proof fn parent_by_category(version: Version, narrow: NameId, broad: NameId) {
   } by {
     name = version.roster.names[between]
     ancestor_by_category(version, narrow, name)
-    broader_is_possible(version, narrow, name)
-    ancestor_by_category(version, name, broad)
   }
 }
 
@@ -329,9 +317,6 @@ proof fn ancestor_by_category(version: Version, narrow: NameId, broad: NameId) {
   spec categories = version.roster.categories
   claim is_ancestor(version, narrow, broad)
     == placement.is_ancestor(version.deduced.stated, categories[narrow], categories[broad])
-
-  under_by_category(version, narrow, broad)
-  under_by_category(version, broad, narrow)
 }
 
 proof fn under_by_category(version: Version, narrow: NameId, broad: NameId) {
