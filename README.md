@@ -1,8 +1,8 @@
 # categories
 
 Classifies a marketplace's categories by their definitions. It deduces which kinds of listing fall
-under which others, finds duplicates and categories that nothing could belong to, and shows the
-derivation of any placement.
+under which others, finds duplicates and categories that nothing could belong to, shows the
+derivation of any placement, and says what an edit changes.
 
 ## Running it
 `stet build` writes the program to tmp/main.
@@ -10,6 +10,7 @@ derivation of any placement.
     tmp/main classify examples/market.txt                        # the whole report
     tmp/main explain examples/market.txt TravelSet CameraKit     # why one falls under another
     tmp/main explain examples/market.txt KitLens                 # why it's placed as it is
+    tmp/main compare --why examples/market.txt draft.txt         # what an edit changes
 
 The report is a tree of direct parents, and then the equivalent and the impossible categories:
 
@@ -28,10 +29,28 @@ In a derivation, each step cites earlier steps and lines of the file:
       4. every MirrorlessBody is CameraBody  (by line 16)
       5. every TravelSet contains some CameraBody  (from 3, 4)
 
-Pass `-` as the file to read standard input, and put `--` before a name that begins with `-`. The
-exit code is 0 for an answer, 1 if the placement that you asked about doesn't follow, 2 for a
-mistake in the file or the command line, and 3 if the output couldn't be written. If the output is a
-pipe that's closed early, as by `| head`, it's 141.
+`compare OLD NEW` lists the categories that are added, removed, now impossible or no longer
+impossible, the groups of equivalents that differ, and the direct parents that are gained or lost.
+If there are none, it prints `No changes.` With `--why`, it points to the edited lines behind a
+change. NOTES.md has the exact rules.
+
+    Now impossible:
+      Macro  (new lines 11, 12)
+
+    Placements:
+      Zoom is no longer directly under Lens
+      Zoom is now under Autofocus  (new line 4)
+
+Pass `-` as one file to read standard input, and put `--` before a name that begins with `-`.
+
+| Exit code | It means |
+|-|-|
+| 0 | There's an answer. For `compare`, nothing changed. |
+| 1 | The placement that you asked `explain` about doesn't follow, or `compare` found changes. |
+| 2 | There's a mistake in a file or the command line. |
+| 3 | The output couldn't be written. |
+| 4 | `compare` found a category that's now impossible, whatever else changed. |
+| 141 | The output is a pipe that was closed early, as by `\| head`. |
 
 ## Writing definitions
 A file is UTF-8, with one statement on each line, in any order. Lines end in LF or CR LF, and `#`
@@ -90,7 +109,22 @@ Here, something *follows* if it's true of every set of listings that obeys the d
   cites. The last step is the fact that was to be derived, and the lines under "Definitions used"
   are just the cited ones.
 
-Parsing the text, working out the report or an answer, and wording it are also proved to end.
+**What `compare` answers,** before it's worded (src/comparison.stet, faithfulness.stet, edits.stet)
+- Two categories are matched exactly when their names have the same key. Working out that key, which
+  ignores case and width, is only tested.
+- Each section has just the categories, groups or parents that the rules in NOTES.md call for, judged
+  by what follows in each version. So each line is true.
+- Applying the changes to the old categories, impossible ones, equivalents and direct parents gives
+  exactly the new ones, even though some duplicates of a parent are left out.
+- There are no changes exactly when both versions have the same categories, impossible ones and
+  placements, direct or not.
+- Once it has printed an answer, the exit code is 4 if a category is now impossible, 0 if there are
+  no changes, and otherwise 1.
+- The lines that `--why` picks for a placement or an impossibility are among the edited ones, and
+  with the unedited lines they're enough for it to follow.
+
+Parsing the text, working out the report, an answer or a comparison, and wording it are also proved
+to end.
 
 ## What's only tested
 - **Reading the file:** that the definitions, their line numbers and the names on the command line
@@ -98,11 +132,13 @@ Parsing the text, working out the report or an answer, and wording it are also p
 - **Wording:** turning rows, findings and steps into text, including each derivation's heading. On
   random catalogs, the whole report is compared with a plain model's. That model also reads the
   printed derivations back, and judges each step, the last step against the heading, and the quoted
-  lines.
-- **Order and repeats:** that the tree's rows and the lines of equivalents follow the order of
-  declaration, that none of them is printed twice, and that a derivation has no spare step.
-- **The command line:** its arguments, that the worded answer is what's printed, the exit code of
-  `classify`, and the codes 2 and 3.
+  lines. On random revisions, all that `compare` prints is compared with the model's too.
+- **`--why`:** which lines have the same words and marks, that each change gets the edits behind its
+  own fact in the right file, and that they're the ones that `explain` cites.
+- **Order and repeats:** that the tree's rows, the lines of equivalents and the changes follow the
+  order of declaration, that none of them is printed twice, and that a derivation has no spare step.
+- **The command line:** its arguments, including which file is OLD, that the worded answer is what's
+  printed, the exit code of `classify`, and the codes 2 and 3.
 - **That it doesn't crash.** The proofs are about runs that return. Some lookups are checked at run
   time, such as that each premise of a printed step has been numbered, and would panic on a bug.
 - **Time and memory.**
@@ -112,3 +148,8 @@ A generated catalog of 20,000 categories took under a second, and one of 200,000
 length of a transitive chain of parts. A part with thousands of descriptions of its own slows every
 category that has that part: 60,000 of each took 35 s. For kinds that all exclude each other, one
 long `exclusive` line is much quicker than a line for each pair.
+
+`compare` takes the time and memory of classifying both files. `--why` works through a derivation
+for each change, which added about 2 s for 100,000 changes among 200,000 categories. Very long
+derivations are slower: it took 12 s when a chain of 5,000 parts, each inside the next, became
+impossible.
