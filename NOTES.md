@@ -19,8 +19,8 @@ None.
     changes applied is the new one.
 11. `compare` prints `No changes.` exactly when both versions have the same categories, impossible
     ones and placements.
-12. The lines that `--why` names are edited ones, and with the unedited lines they're enough for that
-    placement or impossibility to follow.
+12. The lines that `--why` names are edited ones, and with the unedited lines they're enough for
+    that placement or impossibility to follow.
 
 ## Other rules
 - A definition has no "not", "or", "only" or counting. With those, applying rules until nothing new
@@ -63,8 +63,8 @@ None.
   `now` line.
 - `Placements` covers each category that's possible in NEW, and each name of a parent's group counts
   separately. Here an undeclared or impossible category falls under no other.
-- A new parent is left out if it's equivalent in NEW to a direct parent that the category has in both
-  versions. So is a removed category that was equivalent in OLD to one.
+- A new parent is left out if it's equivalent in NEW to a direct parent that the category has in
+  both versions. So is a removed category that was equivalent in OLD to one.
 - A line is edited if the other file has no line with the same words and marks. Spacing, comments,
   needless quotes and other ways to write the same name or mark don't count.
 - `--why` names the edited lines among those that `explain` cites: in NEW for `Now impossible` and

@@ -112,8 +112,8 @@ Here, something *follows* if it's true of every set of listings that obeys the d
 **What `compare` answers,** before it's worded (src/comparison.stet, faithfulness.stet, edits.stet)
 - Two categories are matched exactly when their names have the same key. Working out that key, which
   ignores case and width, is only tested.
-- Each section has just the categories, groups or parents that the rules in NOTES.md call for, judged
-  by what follows in each version. So each line is true.
+- Each section has just the categories, groups or parents that the rules in NOTES.md call for,
+  judged by what follows in each version. So each line is true.
 - Applying the changes to the old categories, impossible ones, equivalents and direct parents gives
   exactly the new ones, even though some duplicates of a parent are left out.
 - There are no changes exactly when both versions have the same categories, impossible ones and
