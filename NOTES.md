@@ -1,7 +1,11 @@
 # Notes
 
 ## Open questions
-None.
+- With `--no-helpers`, should a child move up under a helper's parent if it's already below that
+  parent by another way? Say `_Glass` and `Lens` are under `Item`, and `Zoom` is under both. The
+  ticket says "under each of its parents", which would list `Zoom` under `Item` as well as `Lens`.
+  But `Item` isn't a direct parent, and the ticket makes no exception to rule 4. So rule 4 is kept,
+  and `Zoom` is listed only under `Lens`.
 
 ## Rules that must always hold
 1. Every placement traces back, step by step, to definitions that the editors stated.
@@ -9,10 +13,12 @@ None.
    impossible only if that's so whatever else is true of the listings.
 3. No placement that follows from the definitions is missed.
 4. The hierarchy lists only direct parents, and no placement is lost by leaving out the others.
+   With `--no-helpers`, a parent is direct if only helpers come between.
 5. A category that falls under two kinds that exclude each other is always marked impossible.
 6. Two categories are reported as equivalent exactly when each falls under the other, and something
    could belong to them.
-7. Every declared category is in the report, either in the hierarchy or as impossible, never both.
+7. Every declared category is in the report, either in the hierarchy or as impossible, never both. The
+   exception is a possible helper, with `--no-helpers`.
 8. `explain` says that a placement doesn't follow, and exits with 1, exactly when it doesn't follow.
 9. Applying the rules always comes to an end, even if the definitions are circular.
 10. `compare` hides no change and makes none up. Each line is true, and the old hierarchy with the
@@ -21,6 +27,9 @@ None.
     ones and placements.
 12. The lines that `--why` names are edited ones, and with the unedited lines they're enough for
     that placement or impossibility to follow.
+13. With `--no-helpers`, the tree names no helper, and names every other possible category in full
+    exactly once.
+14. For a file that has no helpers, `--no-helpers` doesn't change the report.
 
 ## Other rules
 - A definition has no "not", "or", "only" or counting. With those, applying rules until nothing new
@@ -51,6 +60,15 @@ None.
 - Impossible categories aren't reported as equivalent to each other.
 - `explain` gives one derivation, which may not be the shortest. It always says so if the category
   that it's asked about is impossible.
+
+### `classify --no-helpers`
+- A helper is a category whose name begins with `_`, by the usual rule for names. So `＿` counts, and
+  so does a `_` that comes after invisible characters, or after spaces inside quotes.
+- A place whose names are all helpers is left out. Its children move up under each of its parents,
+  and again if that one is left out too. A category that's left with no parent goes to the top.
+- A place that has other names keeps those and its children. It goes by its first remaining name,
+  which also decides where it comes in the order of declaration.
+- The sections of equivalent and impossible categories still name helpers.
 
 ### `compare`
 - Categories are matched by the usual rule for names, so a rename is a removal and an addition. A
