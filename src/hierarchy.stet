@@ -4,6 +4,8 @@ import ./grouping {
   Group, Grouping, are_groups, are_impossible, are_members, is_equivalent, is_leader, is_parent,
   is_possible, lose_nothing,
 }
+import ./helpers
+import ./hiding
 import ./outline { Row, has_all_children, has_row, is_child, is_indented, is_shown, marks_repeats }
 import ./placement { is_ancestor, is_under }
 import ./reasoner { Deductions }
@@ -11,11 +13,13 @@ import ./terms { TermId, is_in_order }
 
 pub type Hierarchy {
   pub readonly stated: read Definitions,
-  groups: Map<TermId, Group>,
+  pub readonly hidden: Set<TermId>,  // These categories are left out of the tree.
+  places: Map<TermId, Group>,
   pub readonly rows: List<Row>,
+  pub readonly duplicates: List<List<TermId>>,
   pub readonly impossible: List<TermId>,
 }
-  claim are_groups(@stated, @groups) and are_impossible(@stated, @impossible)
+  claim are_groups(@stated, @places) and are_impossible(@stated, @impossible)
   claim is_indented(@rows) and marks_repeats(@rows)
   // A group is printed under each of its direct parents, and nowhere else.
   claim every leader: TermId {
@@ -33,21 +37,24 @@ pub spec fn belongs(stated: Definitions, leader: TermId, parent: TermId?) -> Boo
   }
 }
 
-pub fn Hierarchy.new(deduced: Deductions) -> Hierarchy {
+pub fn Hierarchy.new(deduced: Deductions, no_helpers: Bool) -> Hierarchy {
   spec stated = deduced.stated
   claim identical(result.stated, stated)
 
   Grouping { groups, impossible, .. } = grouping.group(deduced)
-  rows = outline.rows(groups)
-  proof rows_are_exact(stated, groups, rows)
-  Hierarchy { stated: deduced.stated, groups, rows, impossible }
+  duplicates = duplicates_in(deduced.stated, groups)
+  hidden = if no_helpers { helpers.find(deduced.stated) } else { Set<TermId>() }
+  places = if hidden.is_empty() { groups } else { hiding.hide(groups, hidden) }
+  rows = outline.rows(places)
+  proof rows_are_exact(stated, places, rows)
+  Hierarchy { stated: deduced.stated, hidden, places, rows, duplicates, impossible }
 }
 
 // Returns the names that share the row's place.
 pub fn Hierarchy.members(self, row: Row) -> [TermId] {
   claim if @rows.has(row) { are_members(@stated, row.leader, result) }
 
-  @groups[row.leader].members
+  @places[row.leader].members
 }
 
 // Returns the direct parents besides the one that this row is under.
@@ -59,26 +66,28 @@ pub fn Hierarchy.other_parents(self, row: Row) -> List<TermId> {
   }
 
   prove if @rows.has(row) { has_row(@rows, row.leader, row.parent) }
-  @groups[row.leader].parents.filter(other => other != row.parent)
+  @places[row.leader].parents.filter(other => other != row.parent)
 }
 
 // Returns the members of each group that has more than one.
-pub fn Hierarchy.duplicates(self) -> List<List<TermId>> {
+fn duplicates_in(stated: Definitions, groups: Map<TermId, Group>) -> List<List<TermId>> {
+  proved require are_groups(stated, groups)
+
   // Two categories are on one line exactly when each falls under the other, and they're possible.
   claim every category: TermId {
     every other: TermId {
       if category != other {
         (any members in result { members.has(category) and members.has(other) })
-          == (is_possible(@stated, category) and is_equivalent(@stated, category, other))
+          == (is_possible(stated, category) and is_equivalent(stated, category, other))
       }
     }
   } by {
-    share_a_group(@stated, @groups, category, other)
+    share_a_group(stated, groups, category, other)
   }
 
   claim every members in result { members.size > 1 }
 
-  @groups.filter_map((_, group) => if group.members.size > 1 { group.members } else { none })
+  groups.filter_map((_, group) => if group.members.size > 1 { group.members } else { none })
 }
 
 // Every category is either listed as impossible or named in full on one row of the tree, never
@@ -118,7 +127,7 @@ pub proof fn is_listed_once(hierarchy: Hierarchy, category: TermId) {
     prove every leader: TermId {
       if is_leader(stated, leader) { is_shown(rows, leader) }
     } by {
-      parents = hierarchy.groups[leader].parents
+      parents = hierarchy.places[leader].parents
       if parents.is_empty() {
         prove has_row(rows, leader, none)
       } else {
@@ -129,7 +138,7 @@ pub proof fn is_listed_once(hierarchy: Hierarchy, category: TermId) {
 }
 
 pub spec fn names(hierarchy: Hierarchy, row: Row, category: TermId) -> Bool {
-  hierarchy.groups.get(row.leader) is some(group) and group.members.has(category)
+  hierarchy.places.get(row.leader) is some(group) and group.members.has(category)
 }
 
 proof fn has_a_leader(stated: Definitions, category: TermId) {

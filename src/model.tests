@@ -62,7 +62,21 @@ pub fn random_catalog(seed: Int) -> Catalog {
 // Many categories with several parents or another name, which `random_catalog` seldom makes. The
 // lines are in any order.
 pub fn random_hierarchy(seed: Int) -> Catalog {
-  all: List<Text> = ["Top", "Tool", "本", `"some"`, "C#", "Lens", "Lenses", "Kit", "Zoom", "Set"]
+  tangled(seed, ["Top", "Tool", "本", `"some"`, "C#", "Lens", "Lenses", "Kit", "Zoom", "Set"])
+}
+
+// The same, where a few of the categories are helpers, or most of them.
+pub fn random_with_helpers(seed: Int) -> Catalog {
+  var rng = random.new(-seed)
+  share = 0.1 + 0.7 * rng.float()
+  tangled(seed, List.filled_by(12, at => {
+    if rng.chance(share) { "{if at % 3 == 0 { "＿" } else { "_" }}H{at}" } else { "K_{at}" }
+  }))
+}
+
+pub fn is_helper(name: Str) -> Bool { name.starts_with("_") or name.starts_with("＿") }
+
+fn tangled(seed: Int, all: [Text]) -> Catalog {
   var rng = random.new(seed), statements: List<Statement> = [:relation("r"), :category(all[0])]
   for at in 1..all.size {
     parts = List.filled_by(1 + rng.below(3), _ => {

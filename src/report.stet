@@ -5,14 +5,14 @@ import ./outline { Row }
 import ./reasoner { Deductions }
 import ./terms { TermId }
 
-pub fn classification(deduced: Deductions) -> Text {
+pub fn classification(deduced: Deductions, no_helpers: Bool = false) -> Text {
   claim terminates
 
   stated = deduced.stated
-  found = Hierarchy.new(deduced)
+  found = Hierarchy.new(deduced, no_helpers)
   [
     section("Hierarchy", found.rows.map(row => tree_line(found, row))),
-    section("Equivalent categories", found.duplicates().map(each => names(stated, each, " = "))),
+    section("Equivalent categories", found.duplicates.map(each => names(stated, each, " = "))),
     section("Impossible categories", found.impossible.map(category => stated.text(category))),
   ].join("\n")
 }
