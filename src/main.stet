@@ -20,11 +20,15 @@ import ./version { is_impossible }
 // Deduces which categories of listing fall under which others, from their definitions.
 type Command =
   // print the hierarchy, and the equivalent and impossible categories
-  | classify(file: cli.FileOrDash)
+  | classify(file: cli.FileOrDash, ClassifyOptions)
   // show why CATEGORY falls under BROADER, or else why it's placed as it is
   | explain(file: cli.FileOrDash, category: Text, broader: Text?)
   // show how two versions of a catalog differ in what's deduced
   | compare(old: cli.FileOrDash, new: cli.FileOrDash, CompareOptions)
+
+data ClassifyOptions {
+  no_helpers: Bool,  // leave the categories whose names begin with _ out of the hierarchy
+}
 
 data CompareOptions {
   why: Bool,  // point to the edited lines behind each change
@@ -54,8 +58,8 @@ fn main() -> u8 {
 
 fn run(command: Command) -> u8 {
   match command {
-    :classify(file) => {
-      print(report.classification(reasoner.deduce(parse(file, read(file)))))
+    :classify(file, options) => {
+      print(report.classification(reasoner.deduce(parse(file, read(file))), options.no_helpers))
       0
     }
     :explain(file, category, broader) => explain(file, category, broader)

@@ -41,6 +41,193 @@ test "classify reads a file or standard input" with scenarios {
   })
 }
 
+// The file may come from standard input, and the option may come after it.
+fn expect_classification(option: Str, catalog: Str, stdout: Str) {
+  with_tool(() => {
+    write_file("catalog", catalog)
+    expect run_command("classify {option} catalog") == CommandResult { stdout }
+    expect run_command("classify - {option}", input: catalog) == CommandResult { stdout }
+  })
+}
+
+test "--no-helpers moves a helper's children up to take its place" with scenarios {
+  catalog = """
+    relation contains
+    category Listing
+    category Lens is Listing
+    category Body is Listing
+    category Bundle is Listing
+    category _HasLens means Bundle and contains some Lens
+    category CameraKit means _HasLens and contains some Body
+    category BookLot is Bundle
+    category LensLot is _HasLens
+    category Starter is Bundle and contains some Lens and contains some Body
+    """
+  answer = """
+    Hierarchy:
+      Listing
+        Lens
+        Body
+        Bundle
+          CameraKit
+            Starter
+          BookLot
+          LensLot
+
+    Equivalent categories: none
+
+    Impossible categories: none
+
+    """
+  expect_classification("--no-helpers", catalog, answer)
+}
+
+test "--no-helpers moves a child up past several helpers, under each of their parents"
+    with scenarios {
+  catalog = """
+    category Optics
+    category Fragile
+    category _Glass is Optics and Fragile
+    category ＿Coated is _Glass
+    category Lens is _Coated
+    category Zoom is Lens
+    category Vase is Fragile
+    category Tripod_Head is Optics
+    """
+  answer = """
+    Hierarchy:
+      Optics
+        Lens (also under Fragile)
+          Zoom
+        Tripod_Head
+      Fragile
+        Lens (see above)
+        Vase
+
+    Equivalent categories: none
+
+    Impossible categories: none
+
+    """
+  expect_classification("--no-helpers", catalog, answer)
+}
+
+test "--no-helpers lists a child once under a parent, and at the top only if it has none"
+    with scenarios {
+  catalog = """
+    category _Root
+    category Book is _Root
+    category _Used is _Root
+    category "_Boxed item" is Toy
+    category _Sealed is Toy
+    category Figure is "_Boxed item" and _Sealed
+    category Toy
+    category Junk is _Used
+    category Puzzle is Toy and _Used
+    """
+  answer = """
+    Hierarchy:
+      Book
+      Toy
+        Figure
+        Puzzle
+      Junk
+
+    Equivalent categories: none
+
+    Impossible categories: none
+
+    """
+  expect_classification("--no-helpers", catalog, answer)
+}
+
+test "a place that a helper shares goes by its first other name, only with --no-helpers"
+    with scenarios {
+  catalog = """
+    category Item
+    category _Glass is Item
+    category Bag is Item
+    category Lens means _Glass
+    category レンズ means Lens
+    category Gift
+    category Zoom is _Glass and Gift
+    category _Soft is Bag
+    category _Padded means _Soft
+    category Pouch is _Padded
+    """
+  answer = """
+    Hierarchy:
+      Item
+        Bag
+          Pouch
+        Lens = レンズ
+          Zoom (also under Gift)
+      Gift
+        Zoom (see above)
+
+    Equivalent categories:
+      _Glass = Lens = レンズ
+      _Soft = _Padded
+
+    Impossible categories: none
+
+    """
+  expect_classification("--no-helpers", catalog, answer)
+
+  with_helpers = """
+    Hierarchy:
+      Item
+        _Glass = Lens = レンズ
+          Zoom (also under Gift)
+        Bag
+          _Soft = _Padded
+            Pouch
+      Gift
+        Zoom (see above)
+
+    Equivalent categories:
+      _Glass = Lens = レンズ
+      _Soft = _Padded
+
+    Impossible categories: none
+
+    """
+  expect_classification("", catalog, with_helpers)
+}
+
+test "--no-helpers still lists impossible helpers, and may leave no tree" with scenarios {
+  catalog = """
+    category _New
+    category _Used
+    exclusive _New, _Used
+    category _Both means _New and _Used
+    category Refurbished is _New and _Used
+    """
+  answer = """
+    Hierarchy: none
+
+    Equivalent categories: none
+
+    Impossible categories:
+      _Both
+      Refurbished
+
+    """
+  expect_classification("--no-helpers", catalog, answer)
+}
+
+test "a helper has to be declared, and only classify takes --no-helpers" with scenarios {
+  with_tool(() => {
+    write_file("typo", "category Zoom is _Glass\n")
+    expect run_command("classify --no-helpers typo")
+      == refusal("typo:1:18: the category _Glass isn't declared")
+
+    outcome = run_command("{each("explain kits Zoom", "compare kits kits")} --no-helpers")
+    expect outcome.exit_code == 2 and outcome.stdout == ""
+    expect outcome.stderr.contains("--no-helpers")
+  })
+}
+
 test "explain exits with 0 for a derivation, and with 1 if there's none" with scenarios {
   with_tool(() => {
     derivation = """
