@@ -7,10 +7,18 @@ import ./terms { TermId }
 pub fn hide(groups: Map<TermId, Group>, hidden: Set<TermId>) -> Map<TermId, Group> {
   heads = heads_of(groups, hidden)
   var places = Map<TermId, Group>()
+
+  // Groups that had the same parents get the same new ones, so siblings share one search.
+  var moved = Map<List<TermId>, List<TermId>>()
   for leader in heads.keys().sorted_by(each => heads[each]) {
+    Group { members, parents } = groups[leader]
+    if not moved.has(parents) {
+      moved[parents] = nearest_remaining(groups, heads, leader).map(each => heads[each]).sorted()
+    }
+
     places[heads[leader]] = Group {
-      members: groups[leader].members.filter(member => not hidden.has(member)),
-      parents: nearest_remaining(groups, heads, leader).map(parent => heads[parent]).sorted(),
+      members: members.filter(member => not hidden.has(member)),
+      parents: moved[parents],
     }
   }
 

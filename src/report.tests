@@ -74,7 +74,7 @@ fn PlainReport.reached(self, name: Str) -> List<Text> {
 // Only those that are still direct parents are listed.
 fn PlainReport.listed_under(self, name: Str) -> List<Text> {
   reached = @reached(name)
-  @places().filter(far => {
+  @possible.filter(far => {
     reached.has(far) and not reached.any(near => near != far and @market.is_under(near, far))
   })
 }
