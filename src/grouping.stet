@@ -195,6 +195,29 @@ pub proof fn broader_is_possible(stated: Definitions, narrow: TermId, broad: Ter
   claim is_possible(stated, broad)
 }
 
+pub proof fn has_a_leader(stated: Definitions, category: TermId) {
+  require is_possible(stated, category)
+  decreases Int(category)
+
+  claim any leader: TermId {
+    is_leader(stated, leader) and is_equivalent(stated, leader, category)
+  }
+
+  prove every other: TermId {
+    if is_equivalent(stated, category, other) and other < category {
+      any leader: TermId {
+        is_leader(stated, leader) and is_equivalent(stated, leader, category)
+      }
+    }
+  } by {
+    has_a_leader(stated, other)
+  }
+}
+
+pub spec fn count_above(stated: Definitions, categories: [TermId], category: TermId) -> Int {
+  categories.count(other => is_ancestor(stated, category, other))
+}
+
 proof fn renamed_are_parents(
   stated: Definitions,
   category: TermId,

@@ -6,7 +6,7 @@ import ./reasoner
 fn places_in(text: Str) -> List<Text> {
   stated = parser.parse(text)
   groups = grouping.group(reasoner.deduce(stated)).groups
-  hide(groups, helpers.find(stated)).values().map(place => {
+  hide(stated, groups, helpers.find(stated)).values().map(place => {
     members = place.members.map(member => stated.text(member)).join(" = ")
     "{members} [{place.parents.map(parent => stated.text(parent)).join(", ")}]"
   })

@@ -4,8 +4,8 @@ import ./grouping {
   Group, Grouping, are_groups, are_impossible, are_members, is_equivalent, is_leader, is_parent,
   is_possible, lose_nothing,
 }
-import ./helpers
-import ./hiding
+import ./helpers { is_helper }
+import ./hiding { are_places, are_shown_members, is_head, is_nearest }
 import ./outline { Row, has_all_children, has_row, is_child, is_indented, is_shown, marks_repeats }
 import ./placement { is_ancestor, is_under }
 import ./reasoner { Deductions }
@@ -19,40 +19,67 @@ pub type Hierarchy {
   pub readonly duplicates: List<List<TermId>>,
   pub readonly impossible: List<TermId>,
 }
-  claim are_groups(@stated, @places) and are_impossible(@stated, @impossible)
+  claim are_places(@stated, @hidden, @places) and are_impossible(@stated, @impossible)
+  claim if @hidden.is_empty() { are_groups(@stated, @places) }
+  claim are_duplicates(@stated, @duplicates)
   claim is_indented(@rows) and marks_repeats(@rows)
-  // A group is printed under each of its direct parents, and nowhere else.
+  // A place is printed under each of its direct parents, and nowhere else.
   claim every leader: TermId {
     every parent: TermId? {
-      has_row(@rows, leader, parent) == belongs(@stated, leader, parent)
+      has_row(@rows, leader, parent) == belongs(@stated, @hidden, leader, parent)
     }
   }
 
-// Whether the category leads a group that belongs just below `parent`, or at the top if that's
+// Whether the category leads a place that belongs just below `parent`, or at the top if that's
 // none.
-pub spec fn belongs(stated: Definitions, leader: TermId, parent: TermId?) -> Bool {
-  is_leader(stated, leader) and match parent {
-    some(broad) => is_leader(stated, broad) and is_parent(stated, leader, broad)
-    none => every broad: TermId { not is_ancestor(stated, leader, broad) }
+pub spec fn belongs(
+  stated: Definitions,
+  hidden: Set<TermId>,
+  leader: TermId,
+  parent: TermId?,
+) -> Bool {
+  is_head(stated, hidden, leader) and match parent {
+    some(broad) => is_head(stated, hidden, broad) and is_nearest(stated, hidden, leader, broad)
+    none => every broad: TermId { hidden.has(broad) or not is_ancestor(stated, leader, broad) }
+  }
+}
+
+// Whether two categories are on one line exactly when each falls under the other, and they're
+// possible.
+pub spec fn are_duplicates(stated: Definitions, lines: [List<TermId>]) -> Bool {
+  (every members in lines { members.size > 1 }) and every category: TermId {
+    every other: TermId {
+      if category != other {
+        (any members in lines { members.has(category) and members.has(other) })
+          == (is_possible(stated, category) and is_equivalent(stated, category, other))
+      }
+    }
   }
 }
 
 pub fn Hierarchy.new(deduced: Deductions, no_helpers: Bool) -> Hierarchy {
   spec stated = deduced.stated
   claim identical(result.stated, stated)
+  claim every id: TermId {
+    result.hidden.has(id) == (no_helpers and is_helper(stated, id))
+  }
 
   Grouping { groups, impossible, .. } = grouping.group(deduced)
   duplicates = duplicates_in(deduced.stated, groups)
   hidden = if no_helpers { helpers.find(deduced.stated) } else { Set<TermId>() }
-  places = if hidden.is_empty() { groups } else { hiding.hide(groups, hidden) }
+  prove if hidden.is_empty() { are_places(stated, hidden, groups) } by {
+    hiding.nothing_hidden(stated, hidden, groups)
+  }
+
+  places = if hidden.is_empty() { groups } else { hiding.hide(deduced.stated, groups, hidden) }
   rows = outline.rows(places)
-  proof rows_are_exact(stated, places, rows)
+  proof rows_are_exact(stated, hidden, places, rows)
   Hierarchy { stated: deduced.stated, hidden, places, rows, duplicates, impossible }
 }
 
 // Returns the names that share the row's place.
 pub fn Hierarchy.members(self, row: Row) -> [TermId] {
-  claim if @rows.has(row) { are_members(@stated, row.leader, result) }
+  claim if @rows.has(row) { are_shown_members(@stated, @hidden, row.leader, result) }
 
   @places[row.leader].members
 }
@@ -61,7 +88,7 @@ pub fn Hierarchy.members(self, row: Row) -> [TermId] {
 pub fn Hierarchy.other_parents(self, row: Row) -> List<TermId> {
   claim every other: TermId {
     if @rows.has(row) {
-      result.has(other) == (other != row.parent and belongs(@stated, row.leader, other))
+      result.has(other) == (other != row.parent and belongs(@stated, @hidden, row.leader, other))
     }
   }
 
@@ -73,11 +100,16 @@ pub fn Hierarchy.other_parents(self, row: Row) -> List<TermId> {
 fn duplicates_in(stated: Definitions, groups: Map<TermId, Group>) -> List<List<TermId>> {
   proved require are_groups(stated, groups)
 
-  // Two categories are on one line exactly when each falls under the other, and they're possible.
-  claim every category: TermId {
+  claim are_duplicates(stated, result)
+
+  lines: List<List<TermId>> = groups.filter_map((_, group) => {
+    if group.members.size > 1 { group.members } else { none }
+  })
+
+  prove every category: TermId {
     every other: TermId {
       if category != other {
-        (any members in result { members.has(category) and members.has(other) })
+        (any members in lines { members.has(category) and members.has(other) })
           == (is_possible(stated, category) and is_equivalent(stated, category, other))
       }
     }
@@ -85,15 +117,13 @@ fn duplicates_in(stated: Definitions, groups: Map<TermId, Group>) -> List<List<T
     share_a_group(stated, groups, category, other)
   }
 
-  claim every members in result { members.size > 1 }
-
-  groups.filter_map((_, group) => if group.members.size > 1 { group.members } else { none })
+  lines
 }
 
-// Every category is either listed as impossible or named in full on one row of the tree, never
-// both.
+// Every category that isn't hidden is either listed as impossible or named in full on one row of
+// the tree, never both.
 pub proof fn is_listed_once(hierarchy: Hierarchy, category: TermId) {
-  require hierarchy.stated.is_category(category)
+  require hierarchy.stated.is_category(category), not hierarchy.hidden.has(category)
 
   spec rows = hierarchy.rows
   claim hierarchy.impossible.has(category) != any row in rows { names(hierarchy, row, category) }
@@ -108,7 +138,8 @@ pub proof fn is_listed_once(hierarchy: Hierarchy, category: TermId) {
   }
 
   stated = hierarchy.stated
-  prove every row in rows { is_leader(stated, row.leader) } by {
+  hidden = hierarchy.hidden
+  prove every row in rows { is_head(stated, hidden, row.leader) } by {
     prove has_row(rows, row.leader, row.parent)
   }
 
@@ -123,12 +154,13 @@ pub proof fn is_listed_once(hierarchy: Hierarchy, category: TermId) {
   }
 
   if is_possible(stated, category) {
-    has_a_leader(stated, category)
+    hiding.has_a_head(stated, hidden, category)
     prove every leader: TermId {
-      if is_leader(stated, leader) { is_shown(rows, leader) }
+      if is_head(stated, hidden, leader) { is_shown(rows, leader) }
     } by {
       parents = hierarchy.places[leader].parents
       if parents.is_empty() {
+        child_belongs(stated, hidden, hierarchy.places, leader, none)
         prove has_row(rows, leader, none)
       } else {
         prove has_row(rows, leader, parents[0])
@@ -137,27 +169,37 @@ pub proof fn is_listed_once(hierarchy: Hierarchy, category: TermId) {
   }
 }
 
-pub spec fn names(hierarchy: Hierarchy, row: Row, category: TermId) -> Bool {
-  hierarchy.places.get(row.leader) is some(group) and group.members.has(category)
+// No row names a hidden category, whether in full, before "see above" or after "also under".
+pub proof fn is_never_named(hierarchy: Hierarchy, row: Row, category: TermId) {
+  require hierarchy.rows.has(row), hierarchy.hidden.has(category)
+
+  claim row.leader != category and not hierarchy.members(row).has(category)
+  claim not hierarchy.other_parents(row).has(category)
+
+  prove has_row(hierarchy.rows, row.leader, row.parent)
 }
 
-proof fn has_a_leader(stated: Definitions, category: TermId) {
-  require is_possible(stated, category)
-  decreases Int(category)
+// No placement is lost: each broader category that isn't hidden is at or above a parent that the
+// place is printed under.
+pub proof fn keeps_placement(hierarchy: Hierarchy, row: Row, broad: TermId) {
+  spec stated = hierarchy.stated
 
-  claim any leader: TermId {
-    is_leader(stated, leader) and is_equivalent(stated, leader, category)
+  require hierarchy.rows.has(row), is_ancestor(stated, row.leader, broad)
+  require not hierarchy.hidden.has(broad)
+
+  claim any parent: TermId {
+    has_row(hierarchy.rows, row.leader, parent) and is_under(stated, parent, broad)
   }
 
-  prove every other: TermId {
-    if is_equivalent(stated, category, other) and other < category {
-      any leader: TermId {
-        is_leader(stated, leader) and is_equivalent(stated, leader, category)
-      }
-    }
-  } by {
-    has_a_leader(stated, other)
+  prove has_row(hierarchy.rows, row.leader, row.parent)
+  hiding.is_above_a_parent(stated, hierarchy.hidden, hierarchy.places, row.leader, broad)
+  prove every parent in hierarchy.places[row.leader].parents {
+    has_row(hierarchy.rows, row.leader, parent)
   }
+}
+
+pub spec fn names(hierarchy: Hierarchy, row: Row, category: TermId) -> Bool {
+  hierarchy.places.get(row.leader) is some(group) and group.members.has(category)
 }
 
 proof fn share_a_group(
@@ -171,7 +213,7 @@ proof fn share_a_group(
   claim (any _, group in groups { group.members.has(category) and group.members.has(other) })
     == (is_possible(stated, category) and is_equivalent(stated, category, other))
 
-  if is_possible(stated, category) { has_a_leader(stated, category) }
+  if is_possible(stated, category) { grouping.has_a_leader(stated, category) }
   prove every leader, group in groups {
     if group.members.has(category) { is_possible(stated, category) }
   } by {
@@ -179,54 +221,69 @@ proof fn share_a_group(
   }
 }
 
-proof fn rows_are_exact(stated: Definitions, groups: Map<TermId, Group>, rows: [Row]) {
-  require are_groups(stated, groups), has_all_children(groups, rows)
-  require every row in rows { is_child(groups, row.leader, row.parent) }
+proof fn rows_are_exact(
+  stated: Definitions,
+  hidden: Set<TermId>,
+  places: Map<TermId, Group>,
+  rows: [Row],
+) {
+  require are_places(stated, hidden, places), has_all_children(places, rows)
+  require every row in rows { is_child(places, row.leader, row.parent) }
 
   claim every leader: TermId {
     every parent: TermId? {
-      has_row(rows, leader, parent) == belongs(stated, leader, parent)
+      has_row(rows, leader, parent) == belongs(stated, hidden, leader, parent)
     }
   } by {
-    child_belongs(stated, groups, leader, parent)
-    if parent is some(broad) and is_leader(stated, broad) {
-      is_reached(stated, groups, rows, broad)
+    child_belongs(stated, hidden, places, leader, parent)
+    if parent is some(broad) and is_head(stated, hidden, broad) {
+      is_reached(stated, hidden, places, rows, broad)
     }
   }
 }
 
 proof fn child_belongs(
   stated: Definitions,
-  groups: Map<TermId, Group>,
+  hidden: Set<TermId>,
+  places: Map<TermId, Group>,
   leader: TermId,
   parent: TermId?,
 ) {
-  require are_groups(stated, groups)
+  require are_places(stated, hidden, places)
 
-  claim is_child(groups, leader, parent) == belongs(stated, leader, parent)
+  claim is_child(places, leader, parent) == belongs(stated, hidden, leader, parent)
 
-  if groups.get(leader) is some(group) and not group.parents.is_empty() {
-    prove is_ancestor(stated, leader, group.parents[0])
+  if places.get(leader) is some(place) {
+    prove if not place.parents.is_empty() { is_ancestor(stated, leader, place.parents[0]) }
+    prove every broad: TermId {
+      if is_ancestor(stated, leader, broad) and not hidden.has(broad) {
+        not place.parents.is_empty()
+      }
+    } by {
+      hiding.is_above_a_parent(stated, hidden, places, leader, broad)
+    }
   }
 }
 
-// The walk starts at the top, so it would miss a group on a cycle of parents. But each parent has
-// fewer groups above it than its child has.
-proof fn is_reached(stated: Definitions, groups: Map<TermId, Group>, rows: [Row], leader: TermId) {
-  require are_groups(stated, groups), has_all_children(groups, rows), groups.has(leader)
-  decreases count_above(stated, groups.keys(), leader)
+// The walk starts at the top, so it would miss a place on a cycle of parents. But each parent has
+// fewer places above it than its child has.
+proof fn is_reached(
+  stated: Definitions,
+  hidden: Set<TermId>,
+  places: Map<TermId, Group>,
+  rows: [Row],
+  leader: TermId,
+) {
+  require are_places(stated, hidden, places), has_all_children(places, rows), places.has(leader)
+  decreases grouping.count_above(stated, places.keys(), leader)
 
   claim is_shown(rows, leader)
 
-  parents = groups[leader].parents
+  parents = places[leader].parents
   if parents.is_empty() {
-    prove is_child(groups, leader, none)
+    prove is_child(places, leader, none)
   } else {
-    prove is_child(groups, leader, parents[0])
-    is_reached(stated, groups, rows, parents[0])
+    prove is_child(places, leader, parents[0])
+    is_reached(stated, hidden, places, rows, parents[0])
   }
-}
-
-spec fn count_above(stated: Definitions, categories: [TermId], category: TermId) -> Int {
-  categories.count(other => is_ancestor(stated, category, other))
 }

@@ -194,11 +194,11 @@ proof fn row_marks_repeat(done: [Row], row: Row) {
   claim marks_repeats(done + [row])
 }
 
-spec fn count_unshown(leaders: [TermId], shown: Set<TermId>) -> Int {
+pub spec fn count_unshown(leaders: [TermId], shown: Set<TermId>) -> Int {
   leaders.count(leader => not shown.has(leader))
 }
 
-proof fn fewer_are_unshown(
+pub proof fn fewer_are_unshown(
   leaders: [TermId],
   before: Set<TermId>,
   after: Set<TermId>,
