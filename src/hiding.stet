@@ -139,12 +139,6 @@ fn heads_of(
 
   var heads = Map<TermId, TermId>()
   for leader, group in groups {
-    invariant every done, head in heads {
-      is_leader(stated, done)
-        and is_head(stated, hidden, head)
-        and is_equivalent(stated, done, head)
-    }
-
     invariant every done, each in groups {
       _rest.has(done) or heads.has(done) or every member in each.members { hidden.has(member) }
     }
@@ -329,8 +323,6 @@ proof fn first_shown_is_head(
   require not hidden.has(head)
 
   claim is_head(stated, hidden, head) and is_equivalent(stated, leader, head)
-
-  grouping.broader_is_possible(stated, leader, head)
 }
 
 proof fn rest_are_nearest(

@@ -1,15 +1,12 @@
 // All that the report says, before it's worded.
 import ./definitions { Definitions }
-import ./grouping {
-  Group, Grouping, are_groups, are_impossible, are_members, is_equivalent, is_leader, is_parent,
-  is_possible, lose_nothing,
-}
+import ./grouping { Group, Grouping, are_groups, are_impossible, is_equivalent, is_possible }
 import ./helpers { is_helper }
 import ./hiding { are_places, are_shown_members, is_head, is_nearest }
 import ./outline { Row, has_all_children, has_row, is_child, is_indented, is_shown, marks_repeats }
 import ./placement { is_ancestor, is_under }
 import ./reasoner { Deductions }
-import ./terms { TermId, is_in_order }
+import ./terms { TermId }
 
 pub type Hierarchy {
   pub readonly stated: read Definitions,
@@ -139,18 +136,8 @@ pub proof fn is_listed_once(hierarchy: Hierarchy, category: TermId) {
 
   stated = hierarchy.stated
   hidden = hierarchy.hidden
-  prove every row in rows { is_head(stated, hidden, row.leader) } by {
-    prove has_row(rows, row.leader, row.parent)
-  }
-
   prove every row in rows {
     names(hierarchy, row, category) == is_equivalent(stated, row.leader, category)
-  }
-
-  prove every row in rows {
-    if names(hierarchy, row, category) { is_possible(stated, category) }
-  } by {
-    grouping.broader_is_possible(stated, row.leader, category)
   }
 
   if is_possible(stated, category) {
@@ -161,7 +148,6 @@ pub proof fn is_listed_once(hierarchy: Hierarchy, category: TermId) {
       parents = hierarchy.places[leader].parents
       if parents.is_empty() {
         child_belongs(stated, hidden, hierarchy.places, leader, none)
-        prove has_row(rows, leader, none)
       } else {
         prove has_row(rows, leader, parents[0])
       }
@@ -175,8 +161,6 @@ pub proof fn is_never_named(hierarchy: Hierarchy, row: Row, category: TermId) {
 
   claim row.leader != category and not hierarchy.members(row).has(category)
   claim not hierarchy.other_parents(row).has(category)
-
-  prove has_row(hierarchy.rows, row.leader, row.parent)
 }
 
 // No placement is lost: each broader category that isn't hidden is at or above a parent that the
@@ -191,7 +175,6 @@ pub proof fn keeps_placement(hierarchy: Hierarchy, row: Row, broad: TermId) {
     has_row(hierarchy.rows, row.leader, parent) and is_under(stated, parent, broad)
   }
 
-  prove has_row(hierarchy.rows, row.leader, row.parent)
   hiding.is_above_a_parent(stated, hierarchy.hidden, hierarchy.places, row.leader, broad)
   prove every parent in hierarchy.places[row.leader].parents {
     has_row(hierarchy.rows, row.leader, parent)
