@@ -17,8 +17,8 @@
 5. A category that falls under two kinds that exclude each other is always marked impossible.
 6. Two categories are reported as equivalent exactly when each falls under the other, and something
    could belong to them.
-7. Every declared category is in the report, either in the hierarchy or as impossible, never both. The
-   exception is a possible helper, with `--no-helpers`.
+7. Every declared category is in the report, either in the hierarchy or as impossible, never both.
+   The exception is a possible helper, with `--no-helpers`.
 8. `explain` says that a placement doesn't follow, and exits with 1, exactly when it doesn't follow.
 9. Applying the rules always comes to an end, even if the definitions are circular.
 10. `compare` hides no change and makes none up. Each line is true, and the old hierarchy with the
@@ -62,8 +62,8 @@
   that it's asked about is impossible.
 
 ### `classify --no-helpers`
-- A helper is a category whose name begins with `_`, by the usual rule for names. So `＿` counts, and
-  so does a `_` that comes after invisible characters, or after spaces inside quotes.
+- A helper is a category whose name begins with `_`, by the usual rule for names. So `＿` counts,
+  and so does a `_` that comes after invisible characters, or after spaces inside quotes.
 - A place whose names are all helpers is left out. Its children move up under each of its parents,
   and again if that one is left out too. A category that's left with no parent goes to the top.
 - A place that has other names keeps those and its children. It goes by its first remaining name,

@@ -8,6 +8,7 @@ derivation of any placement, and says what an edit changes.
 `stet build` writes the program to tmp/main.
 
     tmp/main classify examples/market.txt                        # the whole report
+    tmp/main classify --no-helpers examples/market.txt           # the same, with a tree for buyers
     tmp/main explain examples/market.txt TravelSet CameraKit     # why one falls under another
     tmp/main explain examples/market.txt KitLens                 # why it's placed as it is
     tmp/main compare --why examples/market.txt draft.txt         # what an edit changes
@@ -23,6 +24,11 @@ The report is a tree of direct parents, and then the equivalent and the impossib
             ZoomKit
               TravelSet (see above)
         …
+
+`classify --no-helpers` leaves helpers out of the tree. Those are the categories whose names begin
+with `_`, such as `_HasLens`. They still take part in every deduction, and the other two sections
+still name them. A helper's children move up under its parents, except a parent that they're already
+below by another way, so the tree still lists only direct parents.
 
 In a derivation, each step cites earlier steps and lines of the file:
 
@@ -98,6 +104,10 @@ Here, something *follows* if it's true of every set of listings that obeys the d
   broader. Every broader category is at or above one of those parents.
 - Each row is indented one level below its parent's, "also under" has just its other direct parents,
   and "see above" is on every row of a place but its first.
+- With `--no-helpers`, no row names a helper, and all of the above holds for the tree of the other
+  categories, where a parent is direct if only helpers come between (src/hiding.stet). The lists of
+  equivalent and impossible categories still have helpers. A helper is a category whose name's key
+  begins with `_`. Working out that key, which ignores case and width, is only tested.
 
 **What `explain` answers,** before it's worded (src/answer.stet, numbering.stet, main.stet)
 - Each thing that it says is true. It says that a placement doesn't follow exactly when it doesn't.
@@ -130,9 +140,10 @@ to end.
 - **Reading the file:** that the definitions, their line numbers and the names on the command line
   are read as they were meant, and the limit on nesting.
 - **Wording:** turning rows, findings and steps into text, including each derivation's heading. On
-  random catalogs, the whole report is compared with a plain model's. That model also reads the
-  printed derivations back, and judges each step, the last step against the heading, and the quoted
-  lines. On random revisions, all that `compare` prints is compared with the model's too.
+  random catalogs, the whole report is compared with a plain model's, with and without
+  `--no-helpers`. That model also reads the printed derivations back, and judges each step, the last
+  step against the heading, and the quoted lines. On random revisions, all that `compare` prints is
+  compared with the model's too.
 - **`--why`:** which lines have the same words and marks, that each change gets the edits behind its
   own fact in the right file, and that they're the ones that `explain` cites.
 - **Order and repeats:** that the tree's rows, the lines of equivalents and the changes follow the
@@ -148,6 +159,10 @@ A generated catalog of 20,000 categories took under a second, and one of 200,000
 length of a transitive chain of parts. A part with thousands of descriptions of its own slows every
 category that has that part: 60,000 of each took 35 s. For kinds that all exclude each other, one
 long `exclusive` line is much quicker than a line for each pair.
+
+`--no-helpers` added about a quarter to the time for 200,000 categories, a third of them helpers.
+Its tree can be longer than the usual one, since each child of a helper gets a row under each of the
+helper's parents.
 
 `compare` takes the time and memory of classifying both files. `--why` works through a derivation
 for each change, which added about 2 s for 100,000 changes among 200,000 categories. Very long

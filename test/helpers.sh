@@ -1,5 +1,5 @@
 #!/bin/sh
-# Runs `classify --no-helpers` of the built program, $PROGRAM, on catalogs that are large or tangled.
+# Runs `classify --no-helpers` of the built program, $PROGRAM, on large or tangled catalogs.
 set -eu
 
 # The tree has to be the one that's printed for a catalog that was written without the helpers.
