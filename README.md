@@ -83,62 +83,64 @@ script. Quote one that has spaces, commas or parentheses, begins with `#` or is 
 `"Kit lens lot"`.
 
 ## What's proved
-Here, something *follows* if it's true of every set of listings that obeys the definitions
-(src/meaning.stet). These hold for any definitions, once they've been read.
+Something *follows* if it's true of every set of listings that obeys the definitions
+(src/meaning.stet). The rules below hold for any definitions.
 
-**Deducing** (src/reasoner.stet, placement.stet, saturation.stet)
+The proofs start once the file has been read, and stop before the answer is put into words. Both of
+those jobs are only tested. So is the rule for names, which ignores case, width and invisible
+characters, and which decides whether two names are the same and whether one begins with `_`.
+
+**Deducing** (src/reasoner.stet, placement.stet, saturation.stet, bounds.stet)
 - One category is found to fall under another exactly when that follows. So a missing fact is never
   treated as false, and no placement is missed.
 - A category is marked impossible exactly when it follows that nothing belongs to it. One that falls
   under two kinds that exclude each other always is.
-- Applying the rules ends. No fact is deduced twice, and each is made of descriptions and relations
-  that are in the definitions, which limits how many there can be (src/bounds.stet).
+- Applying the rules ends, even if the definitions are circular.
 
-**The report,** as far as its rows and lists, before they're worded (src/hierarchy.stet)
-- Every category is either listed as impossible or named in full on exactly one row of the tree,
-  and never both.
-- The names that share a place are exactly those that fall under each other, in the order of
-  declaration. Two categories are on one line of "Equivalent categories" exactly when they're
-  possible and each falls under the other.
-- A place is under each of its direct parents and nowhere else, and is at the top only if nothing is
-  broader. Every broader category is at or above one of those parents.
-- Each row is indented one level below its parent's, "also under" has just its other direct parents,
-  and "see above" is on every row of a place but its first.
-- With `--no-helpers`, no row names a helper, and all of the above holds for the tree of the other
-  categories, where a parent is direct if only helpers come between (src/hiding.stet). The lists of
-  equivalent and impossible categories still have helpers. A helper is a category whose name's key
-  begins with `_`. Working out that key, which ignores case and width, is only tested.
+**The report** (src/hierarchy.stet, hiding.stet)
+- Every category is either listed as impossible or has one main row in the tree, and never both. Any
+  later row for it says "see above".
+- Possible categories share a row exactly when each falls under the other, and are named there in
+  the order of declaration. Just those share a line of "Equivalent categories".
+- A category is shown under each of its direct parents, one level further in, and nowhere else. It's
+  at the top only if nothing is broader. "Also under" names just its other direct parents.
+- No placement is lost: every broader category is one of those parents, or is above one.
+- With `--no-helpers`, the tree names no helper, and these rules hold for all the other categories.
+  A parent is then direct if every category between it and the child is a helper. The lists of
+  equivalent and impossible categories still have helpers.
 
-**What `explain` answers,** before it's worded (src/answer.stet, numbering.stet, main.stet)
-- Each thing that it says is true. It says that a placement doesn't follow exactly when it doesn't.
-  Once it has printed an answer, the exit code is 1 in that case and otherwise 0.
-- It always says so if the category is impossible. For a possible one, it derives the placement that
-  was asked about if that follows, unless it's under itself. Given only the category, it derives
-  each direct parent, by one of its names if it has several, and each equivalent in both directions.
+**`explain`** (src/answer.stet, numbering.stet, main.stet)
+- Each thing that it says is true, and it always says so if the category is impossible.
+- It says that a placement doesn't follow exactly when it doesn't. Once it has printed an answer,
+  the exit code is 1 in that case and otherwise 0.
+- Asked whether a possible category falls under a different one, it gives a derivation if that
+  follows.
+- Asked about a possible category alone, it derives each direct parent, by one of its names if it
+  has several. It also derives each equivalent, in both directions.
 - Each numbered step cites only earlier ones, and follows from just those and the line that it
   cites. The last step is the fact that was to be derived, and the lines under "Definitions used"
   are just the cited ones.
 
-**What `compare` answers,** before it's worded (src/comparison.stet, faithfulness.stet, edits.stet)
-- Two categories are matched exactly when their names have the same key. Working out that key, which
-  ignores case and width, is only tested.
+**`compare`** (src/comparison.stet, faithfulness.stet, edits.stet)
+- A category in OLD is matched with one in NEW exactly when they have the same name.
 - Each section has just the categories, groups or parents that the rules in NOTES.md call for,
   judged by what follows in each version. So each line is true.
-- Applying the changes to the old categories, impossible ones, equivalents and direct parents gives
-  exactly the new ones, even though some duplicates of a parent are left out.
+- No change is hidden: applying the changes to the old categories, impossible ones, equivalents and
+  direct parents gives exactly the new ones.
 - There are no changes exactly when both versions have the same categories, impossible ones and
   placements, direct or not.
 - Once it has printed an answer, the exit code is 4 if a category is now impossible, 0 if there are
   no changes, and otherwise 1.
-- The lines that `--why` picks for a placement or an impossibility are among the edited ones, and
-  with the unedited lines they're enough for it to follow.
+- The lines that `--why` picks for a placement or an impossibility are edited ones, and with the
+  unedited lines they're enough for it to follow. Finding which lines were edited is only tested,
+  and so is leaving out the edits that the derivation doesn't use.
 
-Parsing the text, working out the report, an answer or a comparison, and wording it are also proved
-to end.
+Parsing the text, working out an answer and putting it into words are also proved to end. Nothing is
+proved about how soon, and REVIEWS.md has a catalog of 7,000 categories that takes minutes.
 
 ## What's only tested
 - **Reading the file:** that the definitions, their line numbers and the names on the command line
-  are read as they were meant, and the limit on nesting.
+  are read as they were meant, the rule for names, and the limit on nesting.
 - **Wording:** turning rows, findings and steps into text, including each derivation's heading. On
   random catalogs, the whole report is compared with a plain model's, with and without
   `--no-helpers`. That model also reads the printed derivations back, and judges each step, the last
