@@ -64,3 +64,78 @@ I saw each of these. They're documented or could be wanted, so I don't count the
 7. **The slow cases that README.md names are real.** A transitive chain of 2,000 parts took 31 s. A
    part with 30,000 broader kinds, in 30,000 categories, took 30 s. One that it doesn't name is a
    category that gains 20,000 parents on one line: `compare` took 7 s, and 32 s with `--why`.
+
+## 2027-01-07, at f8255e7
+This second review looked where the first didn't. I found one more bug, which is about time and
+memory, and no wrong answer or panic. The code hasn't changed, so the bug above is still open too.
+
+### What I tried
+- About 85,000 random files, most of them damaged on purpose, against a reader and a reasoner
+  written for this review. For the 46,000 that had mistakes, just the right lines were reported. For
+  the rest I read back 320,000 printed derivations. Each step followed from what it cites, the last
+  one matched the heading, and `explain` on a category alone covered each parent and equivalent.
+- The command line: names such as `help`, `-h` and `--`, misplaced options, file names that aren't
+  UTF-8, a folder, a slow named pipe, and files in UTF-16, Shift JIS, EUC-JP and ISO-2022-JP.
+- Other large shapes: 100,000 relations, 300 chains of relations over 50,000 kits, 500 brands that
+  exclude each other pair by pair, and `compare --why` when one line makes 100,000 categories
+  impossible. Each run took under 7 s.
+
+### Bug: `classify` takes two minutes and 13 GB on 20,000 models that each list their features
+**Input.** Each phone model has some of 30 features, always listed in the same order, as an export
+from a spreadsheet would have them. The file is 5 MB, and uses only `is` and `and`.
+
+    awk -v models=20000 'BEGIN {
+      print "category Phone"
+      for (f = 0; f < 30; f++) print "category Feature" f
+      x = 1
+      for (i = 0; i < models; i++) {
+        printf "category Model%d is Phone", i
+        for (f = 0; f < 30; f++) {
+          x = x * 16807 % 2147483647
+          if (x % 100 < 20 + 8 * (i % 10)) printf " and Feature%d", f
+        }
+        print ""
+      }
+    }' > slow.txt
+    awk '{ gsub(/ and /, "\nevery " $2 " is "); print }' slow.txt > quick.txt
+
+**The right answer** is the report of 355,987 lines, in about a second. Nothing follows beyond what's
+stated. quick.txt says the same with a line for each feature, and `classify quick.txt` prints the
+same report, byte for byte, in 0.4 s and 112 MB. README.md gives "under a second" for 20,000
+categories, and none of its slow cases applies: the tree has two levels, and there's no relation or
+exclusion. It isn't the shape above either, since no model has over 31 parents.
+
+**What it did.** It printed the right report, but twice the models cost about four times as much.
+
+| Models | `classify slow.txt` | `classify quick.txt` |
+|-|-|-|
+| 5,000 | 6 s, 1.0 GB | 0.2 s, 31 MB |
+| 10,000 | 29 s, 3.7 GB | 0.2 s, 60 MB |
+| 20,000 | 111 s, 13.2 GB | 0.4 s, 112 MB |
+
+`explain slow.txt Model0 Phone` took 91 s and 13 GB to print two steps. With 10,000 models,
+`compare slow.txt slow.txt` took 63 s and 7.4 GB to print `No changes.` It also happens when features
+are listed in no set order, and when kits inherit them from their parts: 5,000 kits of 1,000 parts,
+which each list 20 of 30 attributes, took 30 s and 6.4 GB.
+
+### For the owner to decide
+I saw each of these. They follow the documented rules or could be wanted, so I don't count them as
+bugs.
+
+1. **A list that ends in `and` isn't read as a list, and nothing warns of it.** After
+   `exclusive New, Used and Junk`, the category `Odd is New and Used` isn't marked impossible, since
+   the line has just two kinds. Likewise `category Kit contains some Lens and Body` puts `Kit` under
+   `Body`, and `explain` gives the step "every Kit contains some Lens and Body" without parentheses.
+2. **Writing `means` for `is` throughout a large file can fill the memory.** 10,000 lines of
+   `category ModelN means Phone` took 20 s and 7 GB. With 20,000, I stopped it at 12 GB. README.md
+   doesn't name large groups of equivalents among its slow cases.
+3. **`compare` says `No changes.` when a safeguard is deleted.** Removing an `exclusive` line that no
+   category breaks yet gives exit code 0, as NOTES.md's rule 11 asks.
+4. **Case matters for a name that's spelled like a keyword.** With the brands `Sony` and `Nothing`
+   declared, `made_by some sony` finds the brand, but `made_by some nothing` makes the category
+   impossible.
+5. **Japanese text has two wave dashes, and they make different names.** `1〜2万円` (U+301C) and
+   `1～2万円` (U+FF5E) look alike, and both can be declared without a warning.
+6. **Derivations can be long-winded.** `explain` on a category with 1,000 parents on one line printed
+   32 MB, and with 5,000 it printed 840 MB. About one random derivation in 14,000 states the same
+   sentence in two steps.
