@@ -1,11 +1,7 @@
 # Notes
 
 ## Open questions
-- With `--no-helpers`, should a child move up under a helper's parent if it's already below that
-  parent by another way? Say `_Glass` and `Lens` are under `Item`, and `Zoom` is under both. The
-  ticket says "under each of its parents", which would list `Zoom` under `Item` as well as `Lens`.
-  But `Item` isn't a direct parent, and the ticket makes no exception to rule 4. So rule 4 is kept,
-  and `Zoom` is listed only under `Lens`.
+None.
 
 ## Rules that must always hold
 1. Every placement traces back, step by step, to definitions that the editors stated.
@@ -65,7 +61,8 @@
 - A helper is a category whose name begins with `_`, by the usual rule for names. So `＿` counts,
   and so does a `_` that comes after invisible characters, or after spaces inside quotes.
 - A place whose names are all helpers is left out. Its children move up under each of its parents,
-  and again if that one is left out too. A category that's left with no parent goes to the top.
+  and again if that one is left out too. A child isn't listed under a parent that it's already below
+  by another way. A category that's left with no parent goes to the top.
 - A place that has other names keeps those and its children. It goes by its first remaining name,
   which also decides where it comes in the order of declaration.
 - The sections of equivalent and impossible categories still name helpers.

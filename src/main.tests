@@ -195,6 +195,29 @@ test "a place that a helper shares goes by its first other name, only with --no-
   expect_classification("", catalog, with_helpers)
 }
 
+test "--no-helpers doesn't list a child under a parent that it's already below" with scenarios {
+  catalog = """
+    category Listing
+    category Bundle is Listing
+    category _HasLens is Listing
+    category Kit is Bundle and _HasLens
+    category Lot is _HasLens
+    """
+  answer = """
+    Hierarchy:
+      Listing
+        Bundle
+          Kit
+        Lot
+
+    Equivalent categories: none
+
+    Impossible categories: none
+
+    """
+  expect_classification("--no-helpers", catalog, answer)
+}
+
 test "--no-helpers still lists impossible helpers, and may leave no tree" with scenarios {
   catalog = """
     category _New
