@@ -601,6 +601,55 @@ test "a file with mistakes gets no answer, and each one is reported" with scenar
   })
 }
 
+test "an exclusive list that ends in and is refused, and not read as fewer kinds" with scenarios {
+  catalog = """
+    category New
+    category Used
+    category Junk
+    exclusive New, Used and Junk
+    category Odd is New and Used
+    """
+  with_tool(() => {
+    write_file("list", catalog)
+    expect run_command(each("classify list", "explain list Odd", "compare kits list")) == refusal(
+      `list:4:21: "and" is ambiguous here: put a comma between kinds, or parentheses around a `
+        + "single kind"
+    )
+  })
+}
+
+test "an exclusive line may have and inside parentheses or quotes" with scenarios {
+  catalog = """
+    relation contains
+    category New
+    category Used
+    category Junk
+    category "and"
+    exclusive New, (Used and Junk)  # new and junk is fine
+    exclusive "and", contains some (New and Junk)
+    category Fair is New and Used
+    category Odd is New and Used and Junk
+    category Lot is "and" and contains some (Junk and New)
+    """
+  answer = """
+    Hierarchy:
+      New
+        Fair (also under Used)
+      Used
+        Fair (see above)
+      Junk
+      "and"
+
+    Equivalent categories: none
+
+    Impossible categories:
+      Odd
+      Lot
+
+    """
+  expect_classification("", catalog, answer)
+}
+
 test "a file whose lines end in a bare CR is refused, and not read as one comment" with scenarios {
   with_tool(() => {
     write_file("cr", "# 本\rcategory Book\rcategory Comic is Book\r")
