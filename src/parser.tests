@@ -134,6 +134,44 @@ test "exclusive needs at least two kinds, all different" {
     ]
 }
 
+// Returns every way to put from one to five of the pieces in a row.
+fn rows_of(pieces: [Text]) -> List<List<Text>> {
+  var all = List<List<Text>>(), longest: List<List<Text>> = [[]]
+  for _ in 0..5 {
+    longest = longest.flat_map(row => pieces.map(piece => row + [piece]))
+    all.extend(longest)
+  }
+
+  all
+}
+
+fn has_bare_and(row: [Text]) -> Bool {
+  var depth = 0
+  for piece in row {
+    if piece == "and" and depth == 0 { return true }
+    depth += Int(piece == "(") - Int(piece == ")")
+  }
+
+  false
+}
+
+test "an exclusive line is read exactly when commas alone separate its kinds" {
+  (before, after) = each(("Z, ", ""), ("", ", Z"))
+  names = "relation r\ncategory Z\n" + List.filled_by(5, at => "category K{at}\n").join("")
+  for row in rows_of(["@", "(@)", "r some", "and", ",", "(", ")"]) {
+    words = List.filled_by(row.size, at => row[at].replace("@", "K{at}"))
+    list = "{before}{words.join(" ")}{after}"
+    mistakes = mistakes_in("{names}exclusive {list}")
+    if not list.split(',').all(kind => mistakes_in("{names}every Z is {kind}").is_empty()) {
+      expect mistakes.size == 1
+    } else if has_bare_and(row) {
+      expect mistakes is [only] and only.contains("comma") and only.contains("parentheses")
+    } else {
+      expect parse("{names}exclusive {list}").exclusions.size == list.count(",") + 1
+    }
+  }
+}
+
 test "a rule about relations names only relations" {
   expect mistakes_in(
     "{declared}transitive A\nr implies\nr then r then r implies r\nr then r implies r"
