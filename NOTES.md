@@ -26,6 +26,7 @@ None.
 13. With `--no-helpers`, the tree names no helper, and names every other possible category in full
     exactly once.
 14. For a file that has no helpers, `--no-helpers` doesn't change the report.
+15. No `exclusive` line is accepted with an `and` outside parentheses.
 
 ## Other rules
 - A definition has no "not", "or", "only" or counting. With those, applying rules until nothing new

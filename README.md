@@ -78,6 +78,10 @@ A description is a category, `anything`, `nothing`, `A and B`, `RELATION some A`
 parentheses. `contains some A and B` means `(contains some A) and B`. You can leave out `is` before
 a relation, as in `every Kit contains some Lens`.
 
+On an `exclusive` line, an `and` outside parentheses is a mistake, since `New, Used and Junk` could
+be three kinds or two. Put a comma between kinds, or parentheses around a single kind, as in
+`exclusive New, (Used and Junk)`.
+
 Each name has to be declared once, so a typo is an error and not a new category. Names can be in any
 script. Quote one that has spaces, commas or parentheses, begins with `#` or is a keyword, as in
 `"Kit lens lot"`.
@@ -140,7 +144,8 @@ proved about how soon, and REVIEWS.md has a catalog of 7,000 categories that tak
 
 ## What's only tested
 - **Reading the file:** that the definitions, their line numbers and the names on the command line
-  are read as they were meant, the rule for names, and the limit on nesting.
+  are read as they were meant, the rule for names, the rule for `and` on an `exclusive` line, and
+  the limit on nesting.
 - **Wording:** turning rows, findings and steps into text, including each derivation's heading. On
   random catalogs, the whole report is compared with a plain model's, with and without
   `--no-helpers`. That model also reads the printed derivations back, and judges each step, the last

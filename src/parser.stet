@@ -103,11 +103,14 @@ fn Parser.read_category(edit self, edit line: Line) {
   }
 }
 
+// "New, Used and Junk" could be three kinds or two, so an "and" has to be in parentheses.
 fn Parser.read_excluded_kind(edit self, edit line: Line) {
   claim line.rest.size <= old line.rest.size
 
   column = line.column()
-  kind = @read_description(edit line)
+  line.refuse_and()
+  kind = @read_part(edit line)
+  line.refuse_and()
   if not @stated.exclusions.add(Exclusion { line: line.number, kind }) {
     fail Mistake { column, message: "{@stated.text(kind)} is listed twice" }
   }
@@ -183,6 +186,14 @@ fn Line.is_at_relation(self) -> Bool { @rest.get(1)?.token == :keyword(:at_least
 
 fn Line.read(edit self, token: Token, description: Str) {
   if not @eat(token) { fail @expected(description) }
+}
+
+fn Line.refuse_and(self) {
+  if @rest.first()?.token == :keyword(:also) {
+    fail @mistake(
+      `"and" is ambiguous here: put a comma between kinds, or parentheses around a single kind`
+    )
+  }
 }
 
 fn Line.read_name<Id: Plain>(edit self, names: Map<Text, Declared<Id>>, sort: Str) -> Declared<Id> {

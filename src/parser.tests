@@ -134,6 +134,12 @@ test "exclusive needs at least two kinds, all different" {
     ]
 }
 
+test "an and that's outside an exclusive line's parentheses is pointed to, even after a comma" {
+  (start, rest) = each(("A ", "B"), ("A, B, ", "C"), ("A, r some B ", "C"), ("A, A ", "B"))
+  expect mistakes_in("{declared}exclusive {start}and {rest}") is [only]
+    and only.starts_with("5:{11 + start.size}: \"and\" is ambiguous here")
+}
+
 // Returns every way to put from one to five of the pieces in a row.
 fn rows_of(pieces: [Text]) -> List<List<Text>> {
   var all = List<List<Text>>(), longest: List<List<Text>> = [[]]
