@@ -146,6 +146,16 @@ pub fn random_versions(seed: Int) -> (Catalog, Catalog) {
   (catalog.revised(2 * seed), catalog.revised(2 * seed + 1))
 }
 
+// Lines that each declare a new category, and say only what it is.
+pub fn random_leaves(seed: Int) -> Text {
+  var rng = random.new(-seed), statements = List<Statement>()
+  for at in 0..20 {
+    statements.push(:category_is("Leaf{at}", random_kind(edit rng, 2)))
+  }
+
+  Catalog { statements }.text()
+}
+
 fn random_kind(edit rng: random.Rng, depth: Int) -> Kind {
   match rng.below(if depth == 0 { 30 } else { 70 }) {
     0 => if rng.chance(0.3) { :nothing } else { :anything }

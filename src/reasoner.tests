@@ -114,3 +114,20 @@ test "agrees with the model on random catalogs" {
     }
   }
 }
+
+// Counts the facts that are kept about the model's own categories.
+fn count_facts(text: Str) -> Int {
+  deduced = deduce(parser.parse(text))
+  deduced.stated.categories()[..model.names.size].sum(category => {
+    deduced.known.kinds_of(category).size + deduced.known.links_from(category).size
+  })
+}
+
+// Otherwise a catalog's cost could grow with the square of its size.
+test "saying what a new category is adds nothing to what's kept about the others" {
+  for seed in 0..300 {
+    // Once a file says "anything", each category is known to fall under it.
+    text = "{model.random_catalog(seed).text()}\ncategory Any is anything\n"
+    expect count_facts(text + model.random_leaves(seed)) == count_facts(text)
+  }
+}
