@@ -1,6 +1,8 @@
 // Proves that the rules of inference miss nothing. It makes a world out of the deduced facts, with
 // one listing for each possible subject. That world satisfies the definitions, and in it a listing
-// fits only what its subject was deduced to fall under. So whatever wasn't deduced doesn't follow.
+// fits only the categories and conditions that its subject was deduced to fall under. So a
+// placement that wasn't deduced doesn't follow.
+import ./conditions { is_condition }
 import ./definitions { Definitions }
 import ./facts { Facts, has_subjects, is_closed, is_ready }
 import ./inference { Step }
@@ -72,7 +74,11 @@ proof fn fits_as_deduced(
   require world.listings.has(listing)
   decreases Int(kind)
 
-  claim fits(stated.terms, world, listing, kind) == known.has(:under(TermId(listing), kind))
+  spec is_deduced = known.has(:under(TermId(listing), kind))
+  claim if is_deduced { fits(stated.terms, world, listing, kind) }
+  claim if stated.is_category(kind) or is_condition(stated, kind) {
+    fits(stated.terms, world, listing, kind) == is_deduced
+  }
 
   subject = TermId(listing)
   match stated.terms.get(kind) {
@@ -92,7 +98,8 @@ proof fn fits_as_deduced(
         apply(stated, known, :impossible_part(subject, relation, part))
         prove world.listings.has(u32(part)) and world.links.has((listing, relation, u32(part)))
         fits_as_deduced(stated, known, world, u32(part), part)
-      } else {
+      } else if is_condition(stated, kind) {
+        prove is_condition(stated, part)
         prove every other in world.listings {
           not (world.links.has((listing, relation, other))
             and fits(stated.terms, world, other, part))
@@ -118,6 +125,7 @@ proof fn mirror_satisfies(stated: Definitions, known: Facts, world: World) {
     }
   } by {
     fits_as_deduced(stated, known, world, listing, rule.narrow)
+    fits_as_deduced(stated, known, world, listing, rule.broad)
     apply(stated, known, :stated(TermId(listing), rule.narrow, rule.broad))
   }
 
@@ -131,6 +139,8 @@ proof fn mirror_satisfies(stated: Definitions, known: Facts, world: World) {
       }
     }
   } by {
+    fits_as_deduced(stated, known, world, listing, first.kind)
+    fits_as_deduced(stated, known, world, listing, second.kind)
     apply(stated, known, :excluded(TermId(listing), first.kind, second.kind, first.line))
     apply(stated, known, :excluded(TermId(listing), second.kind, first.kind, first.line))
   }
@@ -166,7 +176,9 @@ pub proof fn nothing_is_missed(stated: Definitions, known: Facts, category: Term
   require stated.is_category(category), not known.has(:impossible(category))
 
   claim not follows(stated, :impossible(category))
-  claim if follows(stated, :under(category, kind)) { known.has(:under(category, kind)) }
+  claim if stated.is_category(kind) and follows(stated, :under(category, kind)) {
+    known.has(:under(category, kind))
+  }
 
   world = world_of(known)
   mirror_satisfies(stated, known, world)

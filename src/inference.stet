@@ -1,4 +1,5 @@
 // The rules of inference: the facts that can be deduced, and the steps that deduce them.
+import ./conditions { is_condition }
 import ./definitions { Chain, Definitions, Exclusion, Implication, Inclusion, LineNumber }
 import ./terms { RelationId, TermId }
 
@@ -63,7 +64,8 @@ pub fn Step.conclusion(self) -> Fact {
   }
 }
 
-// Whether the definitions say what the step takes them to say.
+// Whether the definitions say what the step takes them to say. A description is only built
+// from its parts if it's a condition.
 pub spec fn is_allowed(stated: Definitions, step: Step) -> Bool {
   match step {
     :itself(_) | :impossible_part(_, _, _) => true
@@ -72,9 +74,13 @@ pub spec fn is_allowed(stated: Definitions, step: Step) -> Bool {
     :split(_, whole, part) => {
       stated.terms.get(whole) is some(:both(left, right)) and (part == left or part == right)
     }
-    :joined(_, left, right, whole) => stated.terms.get(whole) == :both(left, right)
+    :joined(_, left, right, whole) => {
+      stated.terms.get(whole) == :both(left, right) and is_condition(stated, whole)
+    }
     :unfolded(_, whole, relation, target) => stated.terms.get(whole) == :related(relation, target)
-    :folded(_, relation, _, kind, whole) => stated.terms.get(whole) == :related(relation, kind)
+    :folded(_, relation, _, kind, whole) => {
+      stated.terms.get(whole) == :related(relation, kind) and is_condition(stated, whole)
+    }
     :implied(_, narrow, _, broad) => stated.implications.has(Implication { narrow, broad })
     :chained(_, _, _, chain) => stated.chains.has(chain)
     :nothing(_, kind) => stated.terms.get(kind) == :nothing

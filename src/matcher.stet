@@ -1,17 +1,19 @@
 // Finds the steps that a new fact makes possible, without searching all of the definitions.
+import ./conditions { is_condition }
 import ./definitions { Chain, Definitions, Exclusion, Implication, Inclusion, LineNumber }
 import ./exclusive_lines { ExclusiveLines }
-import ./facts { Facts, is_ready }
+import ./facts { Facts, Neighbor, is_ready }
 import ./inference { Fact, Step, is_allowed }
 import ./multimap { Multimap }
-import ./terms { RelationId, TermId }
+import ./terms { RelationId, Term, TermId, Terms }
 
 pub type Matcher {
   pub readonly stated: read Definitions,
   broader: Multimap<TermId, TermId>,
-  rights: Multimap<TermId, TermId>,  // From "A and B", B is under the key A.
+  conditions: Set<TermId>,
+  rights: Multimap<TermId, TermId>,  // From the condition "A and B", B is under the key A.
   lefts: Multimap<TermId, TermId>,
-  relations: Multimap<TermId, RelationId>,  // From "r some A", r is under the key A.
+  relations: Multimap<TermId, RelationId>,  // From the condition "r some A", r is under the key A.
   exclusive_lines: ExclusiveLines,
   exclusive_kinds: Multimap<LineNumber, TermId>,
   broader_relations: Multimap<RelationId, RelationId>,
@@ -22,13 +24,14 @@ pub type Matcher {
   claim every rule: Inclusion {
     @broader.get(rule.narrow).has(rule.broad) == @stated.inclusions.has(rule)
   }
+  claim every id: TermId { @conditions.has(id) == is_condition(@stated, id) }
   claim every id: TermId {
-    if @stated.terms.get(id) is some(:both(left, right)) {
+    if @stated.terms.get(id) is some(:both(left, right)) and is_condition(@stated, id) {
       @rights.get(left).has(right) and @lefts.get(right).has(left)
     }
   }
   claim every id: TermId {
-    if @stated.terms.get(id) is some(:related(relation, kind)) {
+    if @stated.terms.get(id) is some(:related(relation, kind)) and is_condition(@stated, id) {
       @relations.get(kind).has(relation)
     }
   }
@@ -52,21 +55,14 @@ pub type Matcher {
 pub fn Matcher.new(stated: Definitions) -> Matcher {
   claim identical(result.stated, stated)
 
-  pairs = stated.terms.list.filter_map(term => if term is :both(left, right) {
-    (left, right)
-  } else {
-    none
-  })
-
-  parts = stated.terms.list.filter_map(term => if term is :related(relation, kind) {
-    (kind, relation)
-  } else {
-    none
-  })
+  found = conditions.find(stated)
+  pairs = pairs_among(stated.terms, found)
+  parts = parts_among(stated.terms, found)
 
   Matcher {
     stated,
     broader: Multimap.of(stated.inclusions.keys().map(rule => (rule.narrow, rule.broad))),
+    conditions: found,
     rights: Multimap.of(pairs),
     lefts: Multimap.of(pairs.map(((left, right)) => (right, left))),
     relations: Multimap.of(parts),
@@ -78,6 +74,30 @@ pub fn Matcher.new(stated: Definitions) -> Matcher {
     chains_by_first: Multimap.of(stated.chains.keys().map(chain => (chain.first, chain))),
     chains_by_second: Multimap.of(stated.chains.keys().map(chain => (chain.second, chain))),
   }
+}
+
+fn pairs_among(terms: Terms, ids: Set<TermId>) -> List<(TermId, TermId)> {
+  claim every id in ids {
+    if terms.get(id) is some(:both(left, right)) { result.has((left, right)) }
+  }
+
+  terms.ids().filter_map(id => {
+    if terms.get(id) is some(:both(left, right)) and ids.has(id) { (left, right) } else { none }
+  })
+}
+
+fn parts_among(terms: Terms, ids: Set<TermId>) -> List<(TermId, RelationId)> {
+  claim every id in ids {
+    if terms.get(id) is some(:related(relation, kind)) { result.has((kind, relation)) }
+  }
+
+  terms.ids().filter_map(id => {
+    if terms.get(id) is some(:related(relation, kind)) and ids.has(id) {
+      (kind, relation)
+    } else {
+      none
+    }
+  })
 }
 
 // Whether these steps could all be taken now, and conclude all that any such step does that the
@@ -233,6 +253,14 @@ fn Matcher.joins_as_left(self, known: Facts, subject: TermId, left: TermId) -> L
     }
   }
 
+  prove every right: TermId {
+    every whole: TermId {
+      if is_ready(@stated, known, :joined(subject, left, right, whole)) {
+        @rights.get(left).has(right) and known.kinds_of(subject).has(right)
+      }
+    }
+  }
+
   shorter(@rights.get(left), known.kinds_of(subject))
     .filter_map(right => @join(known, subject, left, right))
 }
@@ -249,6 +277,14 @@ fn Matcher.joins_as_right(self, known: Facts, subject: TermId, right: TermId) ->
     }
   }
 
+  prove every left: TermId {
+    every whole: TermId {
+      if is_ready(@stated, known, :joined(subject, left, right, whole)) {
+        @lefts.get(right).has(left) and known.kinds_of(subject).has(left)
+      }
+    }
+  }
+
   shorter(@lefts.get(right), known.kinds_of(subject))
     .filter_map(left => @join(known, subject, left, right))
 }
@@ -261,9 +297,19 @@ fn Matcher.join(self, known: Facts, subject: TermId, left: TermId, right: TermId
         and is_ready(@stated, known, step))
   }
 
-  whole = try @stated.terms.id_of(:both(left, right))
+  whole = try @condition(:both(left, right))
   if not (known.has(:under(subject, left)) and known.has(:under(subject, right))) { return none }
   :joined(subject, left, right, whole)
+}
+
+// Returns the term's id, if it's a condition.
+fn Matcher.condition(self, term: Term) -> TermId? {
+  claim every id: TermId {
+    (result == id) == (@stated.terms.get(id) == term and is_condition(@stated, id))
+  }
+
+  id = try @stated.terms.id_of(term)
+  if @conditions.has(id) { id } else { none }
 }
 
 // What's in both lists can be found by searching either. A broad kind such as Bundle may be part of
@@ -289,6 +335,15 @@ fn Matcher.folds_of_kind(self, known: Facts, target: TermId, kind: TermId) -> Li
   }
 
   if @relations.get(kind).is_empty() { return [] }
+  prove every step: Step {
+    if step is :folded(subject, relation, _, _, _)
+        and step.premises()[1] == :under(target, kind)
+        and is_ready(@stated, known, step) {
+      known.links_to(target).has(Neighbor { relation, term: subject })
+        and @fold(subject, relation, target, kind) == step
+    }
+  }
+
   known.links_to(target).filter_map(source => @fold(source.term, source.relation, target, kind))
 }
 
@@ -320,7 +375,14 @@ fn Matcher.fold(
   target: TermId,
   kind: TermId,
 ) -> Step? {
-  :folded(subject, relation, target, kind, try @stated.terms.id_of(:related(relation, kind)))
+  claim every step: Step {
+    (result == step)
+      == (step is :folded(_, _, _, _, whole)
+        and step == :folded(subject, relation, target, kind, whole)
+        and is_allowed(@stated, step))
+  }
+
+  :folded(subject, relation, target, kind, try @condition(:related(relation, kind)))
 }
 
 fn Matcher.clashes(self, known: Facts, subject: TermId, kind: TermId) -> List<Step> {

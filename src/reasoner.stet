@@ -30,7 +30,9 @@ pub fn Deductions.is_impossible(self, category: TermId) -> Bool {
 
 // Whether every listing in `narrow` has to be in `broad`, as it does if there can't be any.
 pub fn Deductions.falls_under(self, narrow: TermId, broad: TermId) -> Bool {
-  claim if @stated.is_category(narrow) { result == follows(@stated, :under(narrow, broad)) }
+  claim if @stated.is_category(narrow) and @stated.is_category(broad) {
+    result == follows(@stated, :under(narrow, broad))
+  }
 
   proof known_is_exact(self, narrow, broad)
   @known.has(:under(narrow, broad)) or @is_impossible(narrow)
@@ -46,7 +48,9 @@ pub fn Deductions.categories_over(self, category: TermId) -> List<TermId> {
   }
 
   prove every other: TermId {
-    @known.has(:under(category, other)) == follows(@stated, :under(category, other))
+    if @stated.is_category(other) {
+      @known.has(:under(category, other)) == follows(@stated, :under(category, other))
+    }
   } by {
     known_is_exact(self, category, other)
   }
@@ -56,7 +60,7 @@ pub fn Deductions.categories_over(self, category: TermId) -> List<TermId> {
 
 pub proof fn known_is_exact(deduced: Deductions, category: TermId, kind: TermId) {
   spec is_impossible = deduced.known.has(:impossible(category))
-  claim if deduced.stated.is_category(category) {
+  claim if deduced.stated.is_category(category) and deduced.stated.is_category(kind) {
     follows(deduced.stated, :impossible(category)) == is_impossible
       and follows(deduced.stated, :under(category, kind))
         == (is_impossible or deduced.known.has(:under(category, kind)))
