@@ -59,6 +59,7 @@ pub fn place(deduced: Deductions, category: TermId) -> Placement {
   broader = deduced.categories_over(category)
   equivalents = broader.filter(other => deduced.falls_under(other, category))
   ancestors = broader.filter(other => not deduced.falls_under(other, category))
+  prove every other in ancestors { not follows(stated, :impossible(other)) }
   parents = narrowest(deduced, ancestors)
   proof narrowest_are_direct(stated, category, ancestors, parents)
   :placed(equivalents, parents)
@@ -67,26 +68,71 @@ pub fn place(deduced: Deductions, category: TermId) -> Placement {
 // Leaves out each category that's implied by one that's kept.
 fn narrowest(deduced: Deductions, categories: [TermId]) -> List<TermId> {
   spec stated = deduced.stated
-  proved require every category in categories { stated.is_category(category) }
+  proved require every category in categories {
+    stated.is_category(category) and not follows(stated, :impossible(category))
+  }
 
   claim are_unrelated(stated, result) and every category in result { categories.has(category) }
   claim every category in categories {
     any other in result { is_under(stated, other, category) }
   }
 
-  var kept = List<TermId>()
-  for at, candidate in categories {
-    invariant are_unrelated(stated, kept) and every category in kept { categories.has(category) }
-    invariant every category in categories[..at] {
+  // A category has more kinds than any that's broader. So in this order, one that's implied is gone
+  // before its turn, and costs nothing more.
+  order = categories.sorted_by(category => -deduced.known.kinds_of(category).size)
+  var kept = Set.of(categories)
+  for at, narrow in order {
+    invariant every category in kept { categories.has(category) }
+    invariant every category in categories {
       any other in kept { is_under(stated, other, category) }
     }
 
-    if kept.any(other => deduced.falls_under(other, candidate)) { continue }
-    kept.retain(other => not deduced.falls_under(candidate, other))
-    kept.push(candidate)
+    invariant every done in order[..at] {
+      every other in kept {
+        other == done or not (kept.has(done) and is_under(stated, done, other))
+      }
+    }
+
+    if not kept.has(narrow) { continue }
+    spec before = kept
+    remove_implied(deduced, narrow, edit kept)
+    prove every other in before {
+      every category in categories {
+        if is_under(stated, other, category) and not kept.has(other) {
+          kept.has(narrow) and is_under(stated, narrow, category)
+        }
+      }
+    }
   }
 
-  kept
+  kept.keys()
+}
+
+// Removes the others that `narrow` falls under.
+fn remove_implied(deduced: Deductions, narrow: TermId, edit categories: Set<TermId>) {
+  spec stated = deduced.stated
+  proved require stated.is_category(narrow) and not follows(stated, :impossible(narrow))
+  proved require every category in categories { stated.is_category(category) }
+
+  claim every other: TermId {
+    categories.has(other)
+      == ((old categories).has(other) and (other == narrow or not is_under(stated, narrow, other)))
+  }
+
+  // Either of these may have thousands, so the shorter one is searched.
+  if categories.size <= deduced.known.kinds_of(narrow).size {
+    categories.retain(other => other == narrow or not deduced.falls_under(narrow, other))
+  } else {
+    broader = deduced.categories_over(narrow)
+    for at, other in broader {
+      invariant every id: TermId {
+        categories.has(id)
+          == ((old categories).has(id) and (id == narrow or not broader[..at].has(id)))
+      }
+
+      if other != narrow { categories.swap_remove(other) }
+    }
+  }
 }
 
 pub spec fn is_under(stated: Definitions, narrow: TermId, broad: TermId) -> Bool {
