@@ -50,6 +50,92 @@ fn expect_classification(option: Str, catalog: Str, stdout: Str) {
   })
 }
 
+test "models that list their features are still placed by them" with scenarios {
+  catalog = """
+    relation has
+    category Phone
+    category Nfc
+    category Esim
+    category Rugged
+    category Folding
+    exclusive Rugged, Folding
+    category Travel means Esim and Nfc and Phone
+    category Model0 is Phone and Nfc and Esim and Rugged
+    category Model1 is Phone and Nfc
+    category Model2 is Rugged and Phone and Folding
+    category Lot is has some (Phone and Nfc and Esim and Folding)
+    category TravelLot means has some (Nfc and Travel)
+    """
+  answer = """
+    Hierarchy:
+      Phone
+        Travel (also under Nfc, Esim)
+          Model0 (also under Rugged)
+        Model1 (also under Nfc)
+      Nfc
+        Travel (see above)
+        Model1 (see above)
+      Esim
+        Travel (see above)
+      Rugged
+        Model0 (see above)
+      Folding
+      TravelLot
+        Lot
+
+    Equivalent categories: none
+
+    Impossible categories:
+      Model2
+
+    """
+  expect_classification("", catalog, answer)
+}
+
+test "a parent that's deduced late still replaces the broader ones" with scenarios {
+  catalog = """
+    relation fits
+    relation has_plug
+    category UsbC
+    category Charger
+    category WallCharger is Charger
+    category FastCharger is WallCharger
+    category UsbCCharger means Charger and has_plug some UsbC
+    category Phone0
+    category ForPhone0 means fits some Phone0
+    every has_plug some UsbC fits some Phone0
+    category Phone1
+    category ForPhone1 means fits some Phone1
+    every has_plug some UsbC fits some Phone1
+    category Model0 is FastCharger and has_plug some UsbC
+    category Model1 is FastCharger and fits some Phone1
+    """
+  answer = """
+    Hierarchy:
+      UsbC
+      Charger
+        WallCharger
+          FastCharger
+            Model0 (also under UsbCCharger)
+            Model1 (also under ForPhone1)
+        UsbCCharger (also under ForPhone0, ForPhone1)
+          Model0 (see above)
+      Phone0
+      ForPhone0
+        UsbCCharger (see above)
+      Phone1
+      ForPhone1
+        UsbCCharger (see above)
+        Model1 (see above)
+
+    Equivalent categories: none
+
+    Impossible categories: none
+
+    """
+  expect_classification("", catalog, answer)
+}
+
 test "--no-helpers moves a helper's children up to take its place" with scenarios {
   catalog = """
     relation contains
