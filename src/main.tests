@@ -647,6 +647,37 @@ test "--why names no line for a placement that only an exclusion had hidden" wit
   expect_comparison("compare --why", older, newer, 1, answer)
 }
 
+test "a price band is the same with either wave dash, and is printed as declared" with scenarios {
+  older = """
+    category 1〜2万円
+    category Priced
+    category Budget means Priced and 1〜2万円
+    category Lens is 1〜2万円
+    """
+  newer = """
+    category 1～2万円
+    category Priced
+    category Budget means Priced and 1～2万円
+    category Lens is 1~2万円
+    every Lens is Priced
+    """
+  answer = """
+    Placements:
+      Lens is no longer directly under 1～2万円
+      Lens is now under Budget  (new line 5)
+
+    """
+  expect_comparison("compare --why", older, newer, 1, answer)
+  with_tool(() => {
+    write_file("bands", "category 1〜2万円\ncategory X is 1～2万円\n")
+    expect run_command("explain bands X 1～2万円").stdout.starts_with("X falls under 1〜2万円:")
+
+    write_file("twice", "category 1〜2万円\ncategory 1～2万円\n")
+    expect run_command("classify twice")
+      == refusal("twice:2:10: this category is already declared on line 1")
+  })
+}
+
 test "compare exits with 4 only for a category that wasn't impossible before" with scenarios {
   junk = "category Junk is nothing"
   expect_comparison("compare", "category Junk", junk, 4, "Now impossible:\n  Junk\n")
