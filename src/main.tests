@@ -678,6 +678,24 @@ test "a price band is the same with either wave dash, and is printed as declared
   })
 }
 
+test "any spelling of a name will do wherever a name is looked up or matched" with scenarios {
+  spellings: List<Text> = ["a~b", "a〜b", "a～b", "Ａ〜\u{200b}B"]
+  (declared, used) = (each(spellings), each(spellings))
+  older = "relation {declared}\ncategory {declared}\ncategory X is {used} and {used} some X\n"
+  newer = "relation {used}\ncategory {used}\ncategory X is {declared} and {declared} some X\n"
+  with_tool(() => {
+    write_file("old", older)
+    expect run_command("explain old X {used}").stdout.starts_with("X falls under {declared}:")
+
+    // Only the last line is edited, though the derivation uses X's too.
+    write_file("new", "{newer}every {used} some anything is nothing")
+    expect run_command("compare --why old new").stdout == "Now impossible:\n  X  (new line 4)\n"
+
+    write_file("twice", "{older}{each("category", "relation")} {used}")
+    expect run_command("classify twice").stderr.contains("already declared")
+  })
+}
+
 test "compare exits with 4 only for a category that wasn't impossible before" with scenarios {
   junk = "category Junk is nothing"
   expect_comparison("compare", "category Junk", junk, 4, "Now impossible:\n  Junk\n")

@@ -51,3 +51,19 @@ test "any name that was read can be written and read again" (line: Text) {
     if token is :name(name) { expect tokens_of(written(name)) == [token] }
   }
 }
+
+test "just the two wave dashes and the tilde are the same in a name" {
+  key = name_key("1~2")
+  var same = ""
+  for code in 0..0x20000 {
+    if Char.of(u32(code)) is some(c) and name_key("1{c}2") == key { same.push_char(c) }
+  }
+
+  expect same == "~\u{301c}\u{ff5e}"
+}
+
+test "other characters that look alike make different names" {
+  alike =
+    each("~\u{3030}\u{223c}\u{2053}", "-ー\u{2212}\u{2014}\u{2015}一", "\u{2016}\u{2225}", "カ力")
+  expect Set.of(alike.chars.map(c => name_key("1{c}2"))).size == alike.char_count()
+}
