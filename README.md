@@ -86,13 +86,18 @@ Each name has to be declared once, so a typo is an error and not a new category.
 script. Quote one that has spaces, commas or parentheses, begins with `#` or is a keyword, as in
 `"Kit lens lot"`.
 
+Names that differ only in case, width or invisible characters are the same name, which is printed as
+it was declared. The wave dash `〜` (U+301C) counts as `～` (U+FF5E), and so as `~`. No other
+look-alike characters are joined, beyond those that Unicode's rule for widths (NFKC) joins. So `ー`,
+`−` and `-` all make different names.
+
 ## What's proved
 Something *follows* if it's true of every set of listings that obeys the definitions
 (src/meaning.stet). The rules below hold for any definitions.
 
 The proofs start once the file has been read, and stop before the answer is put into words. Both of
-those jobs are only tested. So is the rule for names, which ignores case, width and invisible
-characters, and which decides whether two names are the same and whether one begins with `_`.
+those jobs are only tested. So is the rule for names, which decides whether two names are the same
+and whether one begins with `_`.
 
 **Deducing** (src/reasoner.stet, placement.stet, saturation.stet, bounds.stet)
 - One category is found to fall under another exactly when that follows. So a missing fact is never

@@ -35,7 +35,10 @@ pub data Mistake { column: Int, message: Text }
 pub data Located { token: Token, column: Int }
 
 // Names with the same key are the same name. Width, case and invisible characters don't count.
-pub fn name_key(name: Str) -> Text { unicode.name_key(unicode.nfkc(visible(name))) }
+// Japanese keyboards type either 〜 (U+301C) or ～ (U+FF5E), and NFKC turns only the second into ~.
+pub fn name_key(name: Str) -> Text {
+  unicode.name_key(unicode.nfkc(visible(name).replace("\u{301c}", "~")))
+}
 
 fn visible(text: Str) -> Text {
   var shown = ""
