@@ -373,6 +373,41 @@ test "explain takes a name with or without the quotes that it's printed in" with
   })
 }
 
+test "a category named = is printed in quotes, but needs none in a file" with scenarios {
+  catalog = """
+    category ＝
+    category A means =
+    category A=B
+    category C is A=B and "="
+    """
+  answer = """
+    Hierarchy:
+      "＝" = A
+        C (also under A=B)
+      A=B
+        C (see above)
+
+    Equivalent categories:
+      "＝" = A
+
+    Impossible categories: none
+
+    """
+  expect_classification("", catalog, answer)
+
+  derivation = """
+    A falls under "＝":
+      1. every A is "＝"  (by line 2)
+      Definitions used:
+        line 2: category A means =
+
+    """
+  with_tool(() => {
+    expect run_command("explain - A {each("=", `'"="'`)}", input: catalog)
+      == CommandResult { stdout: derivation }
+  })
+}
+
 test "explain exits with 0 for an impossible category, whatever it's asked" with scenarios {
   with_tool(() => {
     write_file("clash", "{kits}\nexclusive Body, Lens\ncategory Odd is Body and Zoom")
