@@ -408,6 +408,50 @@ test "a category named = is printed in quotes, but needs none in a file" with sc
   })
 }
 
+// Returns all that the command prints, once `name` is put for each NAME in it and in the files.
+fn printed_with(name: Str, command: Str) -> Text {
+  files = [
+    ("plain", "category A\ncategory B\ncategory C is A and B"),
+    ("twin", "category NAME\ncategory A means NAME\ncategory B\ncategory C is A and B"),
+    ("part", "relation NAME\ncategory NAME\ncategory A NAME some (NAME and nothing)"),
+    ("never", "category NAME is nothing"),
+    ("typos", "category A is NAME\ncategory B NAME A\nevery A NAME some A"),
+  ]
+  for (file, text) in files { write_file(file, text.replace("NAME", name)) }
+  outcome = run_command(command.replace("NAME", name))
+  outcome.stdout + outcome.stderr
+}
+
+test "each spelling of = is quoted wherever a name is printed, except in a line of the file"
+    with scenarios {
+  spelling = each("=", "＝", "﹦", "=\u{200b}")
+  command = each(
+    "classify twin",
+    "classify never",
+    "classify typos",
+    "explain twin NAME",
+    "explain twin NAME C",
+    "explain part A",
+    "explain part NAME",
+    "explain plain NAME",
+    "compare plain twin",
+    "compare twin never",
+    "compare never twin",
+    "compare twin plain",
+  )
+  with_tool(() => {
+    // This name is as long as the spelling, so that a mistake's column is the same.
+    plain = "Ω".repeat(spelling.char_count())
+    usual = printed_with(plain, command)
+    expected = usual.lines().map(line => {
+      line.replace(plain, if line.starts_with("    line ") { spelling } else { "\"{spelling}\"" })
+    })
+
+    expect usual.contains(plain)
+    expect printed_with(spelling, command).lines().join("\n") == expected.join("\n")
+  })
+}
+
 test "explain exits with 0 for an impossible category, whatever it's asked" with scenarios {
   with_tool(() => {
     write_file("clash", "{kits}\nexclusive Body, Lens\ncategory Odd is Body and Zoom")

@@ -67,3 +67,14 @@ test "other characters that look alike make different names" {
     each("~\u{3030}\u{223c}\u{2053}", "-ー\u{2212}\u{2014}\u{2015}一", "\u{2016}\u{2225}", "カ力")
   expect Set.of(alike.chars.map(c => name_key("1{c}2"))).size == alike.char_count()
 }
+
+test "a word is printed in quotes exactly when it could be taken for the = between names" {
+  for code in 0..0x10000 {
+    c = Char.of(u32(code)) else continue
+    for word in ["{c}", "{c}\u{200b}", "={c}", "{c}=B"] {
+      found = tokens_of(word) catch _ { [] }
+      if found != [Token.name(word)] { continue }
+      expect written(word) == if name_key(word) == "=" { "\"{word}\"" } else { word }
+    }
+  }
+}
