@@ -91,6 +91,9 @@ it was declared. The wave dash `〜` (U+301C) counts as `～` (U+FF5E), and so a
 look-alike characters are joined, beyond those that Unicode's rule for widths (NFKC) joins. So `ー`,
 `−` and `-` all make different names.
 
+The name `=`, in any spelling such as `＝`, is always printed in quotes, as in `"=" = A`. It needs
+none in a file, and a line that `explain` quotes from the file stays as it was written.
+
 ## What's proved
 Something *follows* if it's true of every set of listings that obeys the definitions
 (src/meaning.stet). The rules below hold for any definitions.

@@ -15,6 +15,7 @@ import ./parser
 import ./reasoner
 import ./report
 import ./terms { TermId }
+import ./tokens
 import ./version { is_impossible }
 
 // Deduces which categories of listing fall under which others, from their definitions.
@@ -148,8 +149,9 @@ fn load(file: cli.FileOrDash, edit messages: List<Text>) -> Loaded? {
 fn find(stated: Definitions, name: Str) -> TermId {
   claim if succeeds { stated.is_category(result) }
 
+  shown = if tokens.is_equals_sign(name) { tokens.written(name) } else { name }
   stated.find_category(name.trim_chars("\""))
-    else fail stop(bad_input, "the category {name} isn't declared")
+    else fail stop(bad_input, "the category {shown} isn't declared")
 }
 
 fn read(file: cli.FileOrDash) -> Text {

@@ -114,7 +114,7 @@ test "each line's mistake is reported" {
     "6:12: the relation s isn't declared",
     "7:10: this category is already declared on line 1",
     "8:10: this relation is already declared on line 4",
-    `9:12: expected "is", "means" or the end of the line, but found =`,
+    `9:12: expected "is", "means" or the end of the line, but found "="`,
     "10:14: expected the end of the line, but found or",
     `11:14: expected "and" or ")"`,
     `12:9: expected "is", but found B`,

@@ -54,10 +54,18 @@ fn is_blank(c: Char) -> Bool {
   c.is_space() or (unicode.is_default_ignorable(c) and not c.is_unsafe_to_print())
 }
 
-// Returns the name as it has to be written in a file, which is in quotes unless it's a plain word.
+// Whether the name could be taken for the mark that's printed between equivalent categories.
+pub fn is_equals_sign(name: Str) -> Bool {
+  // A key is too slow to make for each printed name, so first look for what NFKC turns into =.
+  name.chars.any(c => c is '=' | '＝' | '﹦' | '⁼' | '₌') and name_key(name) == "="
+}
+
+// Returns the name as it's printed, which is in quotes unless it's a plain word. A file may have it
+// that way too.
 pub fn written(name: Str) -> Text {
   is_word = name.chars.all(is_in_word) and name.chars.first() is some(c) and starts_word(c)
-  if is_word and keyword_for(name) is none { name } else { "\"{name}\"" }
+  is_plain = is_word and keyword_for(name) is none and not is_equals_sign(name)
+  if is_plain { name } else { "\"{name}\"" }
 }
 
 fn keyword_for(word: Str) -> Keyword? {
