@@ -35,10 +35,12 @@ None.
 - An impossible category is listed apart from the hierarchy, and `classify` still exits with 0.
 - `explain` finds that an impossible category falls under any other, and exits with 0. It shows why
   the category is impossible, after the placement's own derivation if there is one.
-- Names that differ only in case, in width (ｶﾒﾗ and カメラ) or in invisible characters are the same
-  name. It's printed as it was declared. A category and a relation may share a name.
+- Names that differ only in case, in width (ｶﾒﾗ and カメラ), in invisible characters or in which of
+  `〜`, `～` and `~` they have are the same name. It's printed as it was declared. A category and a
+  relation may share a name.
 - `10²` and `102`, or `Ⅱ` and `II`, are the same name too, by the Unicode rule (NFKC) that joins the
   widths.
+- The name `=` is printed in quotes when it's a relation's too, and in a message about a mistake.
 - Invisible characters, such as a zero-width space or a byte order mark, don't change how a line is
   read, and can't be a name by themselves. A mark that changes the direction of text is a mistake,
   unless it's in a comment.

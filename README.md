@@ -148,17 +148,17 @@ and whether one begins with `_`.
   and so is leaving out the edits that the derivation doesn't use.
 
 Parsing the text, working out an answer and putting it into words are also proved to end. Nothing is
-proved about how soon, and REVIEWS.md has a catalog of 7,000 categories that takes minutes.
+proved about how soon, and the slow cases that are known are given below.
 
 ## What's only tested
 - **Reading the file:** that the definitions, their line numbers and the names on the command line
   are read as they were meant, the rule for names, the rule for `and` on an `exclusive` line, and
   the limit on nesting.
-- **Wording:** turning rows, findings and steps into text, including each derivation's heading. On
-  random catalogs, the whole report is compared with a plain model's, with and without
-  `--no-helpers`. That model also reads the printed derivations back, and judges each step, the last
-  step against the heading, and the quoted lines. On random revisions, all that `compare` prints is
-  compared with the model's too.
+- **Wording:** turning rows, findings and steps into text, including each derivation's heading and
+  which names get quotes. On random catalogs, the whole report is compared with a plain model's,
+  with and without `--no-helpers`. That model also reads the printed derivations back, and judges
+  each step, the last step against the heading, and the quoted lines. On random revisions, all that
+  `compare` prints is compared with the model's too.
 - **`--why`:** which lines have the same words and marks, that each change gets the edits behind its
   own fact in the right file, and that they're the ones that `explain` cites.
 - **Order and repeats:** that the tree's rows, the lines of equivalents and the changes follow the
@@ -174,6 +174,11 @@ A generated catalog of 20,000 categories took under a second, and one of 200,000
 length of a transitive chain of parts. A part with thousands of descriptions of its own slows every
 category that has that part: 60,000 of each took 35 s. For kinds that all exclude each other, one
 long `exclusive` line is much quicker than a line for each pair.
+
+10,000 models that each list some of 30 features after `is` took 0.3 s and 70 MB, and twice as many
+take twice that. After `means`, each model has to be matched against the others' lists, so the cost
+grows at least with the square of their number: 2,000 took 2 s, and 10,000 took 96 s and 4 GB. Every
+placement is kept, direct or not, so 5,000 chargers that each fit 1,000 phones took 4 s and 1.1 GB.
 
 `--no-helpers` added about a quarter to the time for 200,000 categories, a third of them helpers.
 Its tree can be longer than the usual one, since each child of a helper gets a row under each of the
