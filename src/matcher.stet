@@ -410,6 +410,13 @@ fn Matcher.clashes(self, known: Facts, subject: TermId, kind: TermId) -> List<St
     if not steps.is_empty() { return steps }
   }
 
+  // The lines that were tried stand for all the others, so there's no clash on any.
+  prove every other: TermId {
+    every line: LineNumber {
+      not (known.has(:under(subject, other)) and exclusive_lines.share(@stated, line, kind, other))
+    }
+  }
+
   []
 }
 
@@ -558,6 +565,13 @@ fn Matcher.chain_starts(
   claim every subject: TermId {
     if known.has(:link(subject, chain.first, middle)) {
       result.has(:chained(subject, middle, target, chain))
+    }
+  }
+
+  // This only makes the proof quicker.
+  prove every subject: TermId {
+    if known.has(:link(subject, chain.first, middle)) {
+      known.links_to(middle).has(Neighbor { relation: chain.first, term: subject })
     }
   }
 

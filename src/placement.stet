@@ -105,6 +105,13 @@ fn narrowest(deduced: Deductions, categories: [TermId]) -> List<TermId> {
     }
   }
 
+  // Each that's left has had its turn, so none is under another.
+  prove every narrow in kept {
+    every broad in kept { narrow == broad or not is_under(stated, narrow, broad) }
+  } by {
+    prove order.has(narrow)
+  }
+
   kept.keys()
 }
 
