@@ -118,10 +118,12 @@ pub fn about_category(deduced: Deductions, category: TermId) -> List<Finding> {
   // This only makes the proof quicker.
   prove every parent in parents { is_parent(stated, category, parent) }
 
+  // Each of these placements follows, so it was deduced and has a derivation.
   prove every parent in parents { is_backed(deduced, :falls_under(category, parent)) } by {
     known_is_exact(deduced, category, parent)
   }
 
+  // So do those of the equivalents, in both directions.
   prove every other in others {
     is_backed(deduced, :falls_under(category, other))
       and is_backed(deduced, :falls_under(other, category))
@@ -143,6 +145,7 @@ fn placements(category: TermId, parents: [TermId], equivalents: [TermId]) -> Lis
 
   var findings = parents.map(parent => Finding.falls_under(category, parent))
   for at, other in equivalents {
+    // The findings are those for the parents, and for the equivalents so far.
     invariant every finding: Finding {
       findings.has(finding)
         == (finding is :falls_under(narrow, broad)

@@ -75,6 +75,8 @@ pub fn rows(groups: Map<TermId, Group>) -> List<Row> {
   while waiting.last() is some(branch) {
     // The rows so far are right, and each child of one is either done or waiting.
     invariant is_indented(done) and marks_repeats(done) and can_follow(done, waiting)
+
+    // Each row is under one of its own parents.
     invariant every row in done { is_child(groups, row.leader, row.parent) }
     invariant every each in waiting { is_child(groups, each.leader, each.parent) }
     invariant every leader: TermId { shown.has(leader) == is_shown(done, leader) }

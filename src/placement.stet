@@ -59,7 +59,6 @@ pub fn place(deduced: Deductions, category: TermId) -> Placement {
   broader = deduced.categories_over(category)
   equivalents = broader.filter(other => deduced.falls_under(other, category))
   ancestors = broader.filter(other => not deduced.falls_under(other, category))
-  prove every other in ancestors { not follows(stated, :impossible(other)) }
   parents = narrowest(deduced, ancestors)
   proof narrowest_are_direct(stated, category, ancestors, parents)
   :placed(equivalents, parents)
