@@ -1,46 +1,33 @@
 # Notes
 
-## Open questions
-None.
-
 ## Rules that must always hold
 1. Every placement traces back, step by step, to definitions that the editors stated.
-2. A missing fact is never treated as false. A category is placed, called a duplicate or called
-   impossible only if that's so whatever else is true of the listings.
-3. No placement that follows from the definitions is missed.
+2. A category is placed under another, or called impossible, exactly when that follows from the
+   definitions, whatever else is true of the listings. So a missing fact is never treated as false,
+   no placement is missed, and a category under two kinds that exclude each other is always marked
+   impossible. `explain` says that a placement doesn't follow, and exits with 1, in just that case.
+3. Two categories are reported as equivalent exactly when each falls under the other, and something
+   could belong to them.
 4. The hierarchy lists only direct parents, and no placement is lost by leaving out the others.
    With `--no-helpers`, a parent is direct if only helpers come between.
-5. A category that falls under two kinds that exclude each other is always marked impossible.
-6. Two categories are reported as equivalent exactly when each falls under the other, and something
-   could belong to them.
-7. Every declared category is in the report, either in the hierarchy or as impossible, never both.
-   The exception is a possible helper, with `--no-helpers`.
-8. `explain` says that a placement doesn't follow, and exits with 1, exactly when it doesn't follow.
-9. Applying the rules always comes to an end, even if the definitions are circular.
-10. `compare` hides no change and makes none up. Each line is true, and the old hierarchy with the
-    changes applied is the new one.
-11. `compare` prints `No changes.` exactly when both versions have the same categories, impossible
-    ones and placements.
-12. The lines that `--why` names are edited ones, and with the unedited lines they're enough for
-    that placement or impossibility to follow.
-13. With `--no-helpers`, the tree names no helper, and names every other possible category in full
-    exactly once.
-14. For a file that has no helpers, `--no-helpers` doesn't change the report.
-15. No `exclusive` line is accepted with an `and` outside parentheses.
+5. Every declared category is either listed as impossible or named in full exactly once in the
+   tree, and never both. The one exception is that with `--no-helpers` the tree names no helper.
+6. Applying the rules always comes to an end, even if the definitions are circular.
+7. `compare` hides no change and makes none up. Each line is true, and the old hierarchy with the
+   changes applied is the new one. It prints `No changes.` exactly when both versions have the same
+   categories, impossible ones and placements.
+8. The lines that `--why` names are edited ones, and with the unedited lines they're enough for
+   that placement or impossibility to follow.
+9. No `exclusive` line is accepted with an `and` outside parentheses.
 
 ## Other rules
+
+### Reading a file
 - A definition has no "not", "or", "only" or counting. With those, applying rules until nothing new
   follows would miss placements.
-- A kit that contains an impossible part is impossible too.
-- An impossible category is listed apart from the hierarchy, and `classify` still exits with 0.
-- `explain` finds that an impossible category falls under any other, and exits with 0. It shows why
-  the category is impossible, after the placement's own derivation if there is one.
-- Names that differ only in case, in width (ｶﾒﾗ and カメラ), in invisible characters or in which of
-  `〜`, `～` and `~` they have are the same name. It's printed as it was declared. A category and a
-  relation may share a name.
-- `10²` and `102`, or `Ⅱ` and `II`, are the same name too, by the Unicode rule (NFKC) that joins the
+- A category and a relation may share a name.
+- `10²` and `102`, or `Ⅱ` and `II`, are the same name, by the Unicode rule (NFKC) that joins the
   widths.
-- The name `=` is printed in quotes when it's a relation's too, and in a message about a mistake.
 - Invisible characters, such as a zero-width space or a byte order mark, don't change how a line is
   read, and can't be a name by themselves. A mark that changes the direction of text is a mistake,
   unless it's in a comment.
@@ -49,26 +36,30 @@ None.
   comment, so `category Pencil #2 is Pen` declares Pencil with no parent, and nothing warns of it.
 - Any other line break than LF or CR LF (a bare CR, VT, FF, NEL, U+2028 or U+2029) is a mistake if it
   has text on both sides, even in a comment. At either end of a line it counts as a space.
-- A file with any mistake gets no answer. One mistake is reported for each line that has any.
 - An `exclusive` line that lists a description twice is a mistake.
 - A description can nest 1,000 levels deep, where each `some` and each pair of parentheses is one
   level. A deeper one is a mistake.
-- The report follows the order of declaration. Equivalent categories share one place in the tree,
-  and go by the first one's name wherever they're mentioned again in it.
+- A file with any mistake gets no answer. One mistake is reported for each line that has any.
+
+### `classify`
+- A kit that contains an impossible part is impossible too.
+- `classify` exits with 0 even if a category is impossible.
+- The report follows the order of declaration. Equivalent categories form one group in the tree,
+  which goes by its first name wherever it's mentioned again.
 - A category with several parents appears under each, and its children are shown the first time.
-- Impossible categories aren't reported as equivalent to each other.
-- `explain` gives one derivation, which may not be the shortest. It always says so if the category
-  that it's asked about is impossible.
 
 ### `classify --no-helpers`
-- A helper is a category whose name begins with `_`, by the usual rule for names. So `＿` counts,
-  and so does a `_` that comes after invisible characters, or after spaces inside quotes.
-- A place whose names are all helpers is left out. Its children move up under each of its parents,
-  and again if that one is left out too. A child isn't listed under a parent that it's already below
-  by another way. A category that's left with no parent goes to the top.
-- A place that has other names keeps those and its children. It goes by its first remaining name,
+- Whether a name begins with `_` goes by the usual rule for names. So `＿` counts, and so does a `_`
+  that comes after invisible characters, or after spaces inside quotes.
+- A group whose names are all helpers is left out. Its children move up past any number of those,
+  and one that's left with no parent goes to the top.
+- A group that has other names keeps those and its children. It goes by its first remaining name,
   which also decides where it comes in the order of declaration.
-- The sections of equivalent and impossible categories still name helpers.
+
+### `explain`
+- It gives one derivation, which may not be the shortest.
+- It finds that an impossible category falls under any other, and exits with 0. It shows why the
+  category is impossible, after the placement's own derivation if there is one.
 
 ### `compare`
 - Categories are matched by the usual rule for names, so a rename is a removal and an addition. A
