@@ -364,12 +364,112 @@ test "explain exits with 0 for a derivation, and with 1 if there's none" with sc
   })
 }
 
+test "explain follows a chain of relations, and only in its own direction" with scenarios {
+  catalog = """
+    relation has_built_in
+    relation made_of
+    has_built_in then made_of implies made_of
+    category Leather
+    category Strap made_of some Leather
+    category Bag has_built_in some Strap
+    category LeatherGoods means made_of some Leather
+    """
+  derivation = """
+    Bag falls under LeatherGoods:
+      1. every Bag has_built_in some Strap  (by line 6)
+      2. every Strap made_of some Leather  (by line 5)
+      3. every Bag made_of some Leather  (from 1, 2 by line 3)
+      4. every Bag is LeatherGoods  (from 3 by line 7)
+      Definitions used:
+        line 3: has_built_in then made_of implies made_of
+        line 5: category Strap made_of some Leather
+        line 6: category Bag has_built_in some Strap
+        line 7: category LeatherGoods means made_of some Leather
+
+    """
+  denial = """
+    It doesn't follow from the definitions that LeatherGoods falls under Bag.
+
+    That alone doesn't mean that no listing is both.
+
+    """
+  with_tool(() => {
+    write_file("bags", catalog)
+    expect run_command("explain bags bag LeatherGoods") == CommandResult { stdout: derivation }
+    expect run_command("explain bags LeatherGoods Bag")
+      == CommandResult { exit_code: 1, stdout: denial }
+    expect run_command("explain bags Bag Wallet")
+      == refusal("categories: the category Wallet isn't declared")
+  })
+}
+
+test "a name that begins with - can be explained after --" with scenarios {
+  catalog = """
+    category Listing
+    category -Sale is Listing  # marked down
+    category "On sale" means -Sale
+    """
+  derivations = """
+    -Sale falls under Listing:
+      1. every -Sale is Listing  (by line 2)
+      Definitions used:
+        line 2: category -Sale is Listing  # marked down
+
+    -Sale falls under "On sale":
+      1. every -Sale is "On sale"  (by line 3)
+      Definitions used:
+        line 3: category "On sale" means -Sale
+
+    "On sale" falls under -Sale:
+      1. every "On sale" is -Sale  (by line 3)
+      Definitions used:
+        line 3: category "On sale" means -Sale
+
+    """
+  with_tool(() => {
+    expect run_command("explain - -- -Sale", input: catalog)
+      == CommandResult { stdout: derivations }
+  })
+}
+
 test "explain takes a name with or without the quotes that it's printed in" with scenarios {
   with_tool(() => {
     write_file("quoted", `category "some"`)
     expect run_command("explain quoted {each("some", `'"some"'`)}") == CommandResult {
       stdout: "The definitions don't place \"some\" under any other category.\n",
     }
+  })
+}
+
+test "a keyword in lower case is never a name, and curly quotes are part of one" with scenarios {
+  catalog = """
+    relation made_by
+    category Nothing
+    category _a
+    category “_b” is _a
+    category Phone1 is “_b” and made_by some Nothing
+    category Phone2 is “_b” and made_by some nothing
+    """
+  answer = """
+    Hierarchy:
+      Nothing
+      “_b”
+        Phone1
+
+    Equivalent categories: none
+
+    Impossible categories:
+      Phone2
+
+    """
+  expect_classification("--no-helpers", catalog, answer)
+}
+
+test "an undeclared name is repeated as it was typed" with scenarios {
+  typed = each("Junk lot", `"Junk lot"`, "and", `"="`)
+  with_tool(() => {
+    expect run_command("explain kits '{typed}'")
+      == refusal("categories: the category {typed} isn't declared")
   })
 }
 
@@ -464,6 +564,37 @@ test "explain exits with 0 for an impossible category, whatever it's asked" with
     expect run_command("explain clash Lens Odd").exit_code == 1
     report = run_command("classify clash")
     expect report.exit_code == 0 and report.stdout.ends_with("Impossible categories:\n  Odd\n")
+  })
+}
+
+test "explain traces an impossible lot to its part, whatever it's asked to fall under"
+    with scenarios {
+  catalog = """
+    relation contains
+    category New
+    category Used
+    exclusive New, Used
+    category Odd is New and Used
+    category "Junk lot" contains some Odd
+    category Book
+    """
+  derivation = """
+    "Junk lot" is impossible:
+      1. every "Junk lot" contains some Odd  (by line 6)
+      2. every Odd is New and Used  (by line 5)
+      3. every Odd is New  (from 2)
+      4. every Odd is Used  (from 2)
+      5. nothing can be Odd  (from 3, 4 by line 4)
+      6. nothing can be "Junk lot"  (from 1, 5)
+      Definitions used:
+        line 4: exclusive New, Used
+        line 5: category Odd is New and Used
+        line 6: category "Junk lot" contains some Odd
+
+    """
+  with_tool(() => {
+    expect run_command("explain - 'Junk lot' Book", input: catalog)
+      == CommandResult { stdout: derivation }
   })
 }
 
@@ -611,6 +742,34 @@ test "compare finds no change in a file that's only been tidied" with scenarios 
     """
   answer = "No changes.\n"
   expect_comparison("compare --why", older, newer, 0, answer)
+}
+
+test "compare finds no change when an exclusive line that nothing breaks is deleted"
+    with scenarios {
+  older = "category New\ncategory Used\nexclusive New, Used\ncategory Mint is New\n"
+  newer = "category New\ncategory Used\ncategory Mint is New\n"
+  expect_comparison("compare --why", older, newer, 0, "No changes.\n")
+}
+
+test "compare takes an empty file for a catalog with no categories" with scenarios {
+  older = """
+    category Lens
+    category レンズ means Lens
+    category Zoom is Lens
+    category Junk is nothing
+    """
+  answer = """
+    Removed:
+      Lens
+      レンズ
+      Zoom
+      Junk
+
+    Equivalent categories:
+      was Lens = レンズ
+
+    """
+  expect_comparison("compare", older, "", 1, answer)
 }
 
 test "compare exits with 4 if a category is now impossible, and --why finds the slip"
