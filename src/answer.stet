@@ -1,11 +1,11 @@
 // Decides what `explain` says, before any of it is worded.
 import ./definitions { Definitions }
-import ./grouping { is_parent }
 import ./meaning { follows }
 import ./numbering { is_goal }
-import ./placement { is_ancestor, is_under }
+import ./placement
 import ./reasoner { Deductions, known_is_exact }
 import ./terms { TermId }
+import ./tree { is_ancestor, is_equivalent, is_parent, is_possible, is_under, lose_nothing }
 
 // One paragraph of an answer. `falls_under` and `impossible` are printed with their derivations.
 pub type Finding =
@@ -35,6 +35,20 @@ pub spec fn is_backed(deduced: Deductions, finding: Finding) -> Bool {
     :impossible(category) => is_goal(deduced, :impossible(category))
     :itself(_) | :does_not_follow(_, _) | :unplaced(_) => true
   }
+}
+
+// The strictly broader categories that the findings derive for this one.
+pub spec fn derived_above(stated: Definitions, category: TermId, findings: [Finding]) -> [TermId] {
+  opaque
+
+  claim every broad: TermId {
+    result.has(broad)
+      == (findings.has(:falls_under(category, broad)) and is_ancestor(stated, category, broad))
+  }
+
+  stated.terms.ids().filter(broad => {
+    findings.has(:falls_under(category, broad)) and is_ancestor(stated, category, broad)
+  })
 }
 
 pub fn about_placement(deduced: Deductions, narrow: TermId, broad: TermId) -> List<Finding> {
@@ -75,38 +89,27 @@ pub fn about_category(deduced: Deductions, category: TermId) -> List<Finding> {
   require deduced.stated.is_category(category)
 
   spec stated = deduced.stated
-  spec is_possible = not follows(stated, :impossible(category))
   claim terminates
   claim every finding in result { is_right(stated, finding) and is_backed(deduced, finding) }
   claim not result.is_empty() and not result.any(finding => finding is :does_not_follow(_, _))
-  claim if not is_possible { result == [Finding.impossible(category)] }
+  claim if not is_possible(stated, category) { result == [Finding.impossible(category)] }
 
   // Each equivalent category is derived in both directions.
   claim every other: TermId {
-    if is_possible
+    if is_possible(stated, category)
         and other != category
-        and stated.is_category(other)
-        and is_under(stated, category, other)
-        and is_under(stated, other, category) {
+        and is_equivalent(stated, category, other) {
       result.has(:falls_under(category, other)) and result.has(:falls_under(other, category))
     }
   }
 
   // The broader categories that are derived are direct parents, and each other one is above them.
-  claim every broad: TermId {
-    if result.has(:falls_under(category, broad)) and is_ancestor(stated, category, broad) {
-      is_parent(stated, category, broad)
-    }
+  claim every broad in derived_above(stated, category, result) {
+    is_parent(stated, category, broad)
   }
 
-  claim every other: TermId {
-    if is_possible and is_ancestor(stated, category, other) {
-      any parent: TermId {
-        result.has(:falls_under(category, parent))
-          and is_ancestor(stated, category, parent)
-          and is_under(stated, parent, other)
-      }
-    }
+  claim if is_possible(stated, category) {
+    lose_nothing(stated, category, derived_above(stated, category, result))
   }
 
   :placed(equivalents, parents) =
@@ -132,10 +135,36 @@ pub fn about_category(deduced: Deductions, category: TermId) -> List<Finding> {
     known_is_exact(deduced, other, category)
   }
 
-  placements(category, parents.sorted(), others.sorted())
+  direct = parents.sorted()
+  twins = others.sorted()
+  findings = placements(category, direct, twins)
+  proof parents_are_derived(stated, category, direct, twins, findings)
+  findings
+}
+
+proof fn parents_are_derived(
+  stated: Definitions,
+  category: TermId,
+  parents: [TermId],
+  equivalents: [TermId],
+  findings: [Finding],
+) {
+  require lose_nothing(stated, category, parents)
+  require every parent in parents { is_parent(stated, category, parent) }
+  require every other in equivalents { is_equivalent(stated, category, other) }
+  require every broad: TermId {
+    findings.has(:falls_under(category, broad)) == (parents.has(broad) or equivalents.has(broad))
+  }
+
+  spec derived = derived_above(stated, category, findings)
+  claim every broad in derived { is_parent(stated, category, broad) }
+  claim lose_nothing(stated, category, derived)
+
+  prove every broad: TermId { derived.has(broad) == parents.has(broad) }
 }
 
 fn placements(category: TermId, parents: [TermId], equivalents: [TermId]) -> List<Finding> {
+  claim result.size == parents.size + 2 * equivalents.size
   claim every finding: Finding {
     result.has(finding)
       == (finding is :falls_under(narrow, broad)

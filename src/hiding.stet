@@ -1,9 +1,8 @@
 // Works out the places of the tree when some categories are hidden from it.
 import ./definitions { Definitions }
-import ./grouping { Group, are_groups, is_equivalent, is_leader, is_possible }
 import ./outline
-import ./placement { is_ancestor, is_under }
 import ./terms { TermId, is_in_order }
+import ./tree { Group, are_groups, is_ancestor, is_equivalent, is_leader, is_possible, is_under }
 
 // Whether a place goes by this category, which is the first of its equivalents that isn't hidden.
 pub spec fn is_head(stated: Definitions, hidden: Set<TermId>, category: TermId) -> Bool {
@@ -154,7 +153,7 @@ fn heads_of(
       any leader, _ in heads { is_equivalent(stated, leader, category) }
     }
   } by {
-    grouping.has_a_leader(stated, category)
+    tree.has_a_leader(stated, category)
   }
 
   heads
@@ -297,7 +296,7 @@ proof fn ancestor_is_found(
     }
   }
 
-  decreases grouping.count_above(stated, groups.keys(), narrow)
+  decreases tree.count_above(stated, groups.keys(), narrow)
 
   claim found.has(broad)
 
@@ -315,7 +314,7 @@ proof fn first_shown_is_head(
   members: [TermId],
   head: TermId,
 ) {
-  require is_possible(stated, leader), grouping.are_members(stated, leader, members)
+  require is_possible(stated, leader), tree.are_members(stated, leader, members)
   require any at in 0..members.size {
     members[at] == head and every i in 0..at { hidden.has(members[i]) }
   }
@@ -440,7 +439,7 @@ pub proof fn is_above_a_parent(
 
   claim any parent in places[head].parents { is_under(stated, parent, broad) }
 
-  grouping.broader_is_possible(stated, head, broad)
+  tree.broader_is_possible(stated, head, broad)
   has_a_head(stated, hidden, broad)
   prove every between: TermId {
     if is_ancestor(stated, head, between)
@@ -449,7 +448,7 @@ pub proof fn is_above_a_parent(
       any parent in places[head].parents { is_under(stated, parent, broad) }
     }
   } by {
-    grouping.broader_is_possible(stated, head, between)
+    tree.broader_is_possible(stated, head, between)
     has_a_head(stated, hidden, between)
     is_above_a_parent(stated, hidden, places, head, between)
   }

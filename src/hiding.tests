@@ -1,3 +1,4 @@
+import ./grouping
 import ./helpers
 import ./parser
 import ./reasoner

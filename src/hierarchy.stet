@@ -1,12 +1,12 @@
 // All that the report says, before it's worded.
 import ./definitions { Definitions }
-import ./grouping { Group, Grouping, are_groups, are_impossible, is_equivalent, is_possible }
+import ./grouping { Grouping, are_impossible }
 import ./helpers { is_helper }
 import ./hiding { are_places, are_shown_members, is_head, is_nearest }
 import ./outline { Row, has_all_children, has_row, is_child, is_indented, is_shown, marks_repeats }
-import ./placement { is_ancestor, is_under }
 import ./reasoner { Deductions }
 import ./terms { TermId }
+import ./tree { Group, are_groups, is_ancestor, is_equivalent, is_possible, is_under }
 
 pub type Hierarchy {
   pub readonly stated: read Definitions,
@@ -196,11 +196,11 @@ proof fn share_a_group(
   claim (any _, group in groups { group.members.has(category) and group.members.has(other) })
     == (is_possible(stated, category) and is_equivalent(stated, category, other))
 
-  if is_possible(stated, category) { grouping.has_a_leader(stated, category) }
+  if is_possible(stated, category) { tree.has_a_leader(stated, category) }
   prove every leader, group in groups {
     if group.members.has(category) { is_possible(stated, category) }
   } by {
-    grouping.broader_is_possible(stated, leader, category)
+    tree.broader_is_possible(stated, leader, category)
   }
 }
 
@@ -258,7 +258,7 @@ proof fn is_reached(
   leader: TermId,
 ) {
   require are_places(stated, hidden, places), has_all_children(places, rows), places.has(leader)
-  decreases grouping.count_above(stated, places.keys(), leader)
+  decreases tree.count_above(stated, places.keys(), leader)
 
   claim is_shown(rows, leader)
 

@@ -1,7 +1,7 @@
 // Lays out the groups as the rows of an indented tree.
-import ./grouping { Group }
 import ./multimap { Multimap }
 import ./terms { TermId }
+import ./tree { Group }
 
 // A group appears under each of its parents, but what's below it is shown only the first time.
 // Otherwise the tree could double in length at every level.

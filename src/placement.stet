@@ -3,6 +3,7 @@ import ./definitions { Definitions, Exclusion }
 import ./meaning { follows }
 import ./reasoner { Deductions }
 import ./terms { TermId }
+import ./tree { are_unrelated, is_ancestor, is_equivalent, is_parent, is_under, lose_nothing }
 
 // `equivalents` has the category itself too. Of parents that are equivalent, only one is listed.
 pub type Placement = impossible | placed(equivalents: List<TermId>, parents: List<TermId>)
@@ -29,30 +30,17 @@ pub fn place(deduced: Deductions, category: TermId) -> Placement {
 
   claim if result is :placed(equivalents, _) {
     equivalents.all_distinct(other => other) and every other: TermId {
-      equivalents.has(other)
-        == (stated.is_category(other)
-          and is_under(stated, category, other)
-          and is_under(stated, other, category))
+      equivalents.has(other) == is_equivalent(stated, category, other)
     }
   }
 
   // Every parent is direct, and none is listed twice, even by another name.
   claim if result is :placed(_, parents) {
-    are_unrelated(stated, parents) and every parent in parents {
-      is_ancestor(stated, category, parent) and every between: TermId {
-        not (is_ancestor(stated, category, between) and is_ancestor(stated, between, parent))
-      }
-    }
+    are_unrelated(stated, parents)
+      and every parent in parents { is_parent(stated, category, parent) }
   }
 
-  // No placement is lost: each broader category is at or above some parent.
-  claim if result is :placed(_, parents) {
-    every other: TermId {
-      if is_ancestor(stated, category, other) {
-        any parent in parents { is_under(stated, parent, other) }
-      }
-    }
-  }
+  claim if result is :placed(_, parents) { lose_nothing(stated, category, parents) }
 
   if deduced.is_impossible(category) { return :impossible }
 
@@ -141,29 +129,6 @@ fn remove_implied(deduced: Deductions, narrow: TermId, edit categories: Set<Term
   }
 }
 
-pub spec fn is_under(stated: Definitions, narrow: TermId, broad: TermId) -> Bool {
-  opaque
-  follows(stated, :under(narrow, broad))
-}
-
-// Whether `broad` is a category that's strictly broader.
-pub spec fn is_ancestor(stated: Definitions, narrow: TermId, broad: TermId) -> Bool {
-  stated.is_category(broad)
-    and is_under(stated, narrow, broad)
-    and not is_under(stated, broad, narrow)
-}
-
-pub spec fn are_unrelated(stated: Definitions, categories: [TermId]) -> Bool {
-  every i, narrow in categories {
-    every j, broad in categories { i == j or not is_under(stated, narrow, broad) }
-  }
-}
-
-pub proof fn under_is_transitive(stated: Definitions, a: TermId, b: TermId, c: TermId) {
-  about is_under(stated, a, b), is_under(stated, b, c)
-  claim if is_under(stated, a, b) and is_under(stated, b, c) { is_under(stated, a, c) }
-}
-
 proof fn narrowest_are_direct(
   stated: Definitions,
   category: TermId,
@@ -171,16 +136,10 @@ proof fn narrowest_are_direct(
   parents: [TermId],
 ) {
   require every other: TermId { ancestors.has(other) == is_ancestor(stated, category, other) }
-  require are_unrelated(stated, parents)
-  require every other in ancestors {
-    any parent in parents { is_under(stated, parent, other) }
-  }
+  require are_unrelated(stated, parents), every parent in parents { ancestors.has(parent) }
+  require lose_nothing(stated, category, parents)
 
-  claim every parent in parents {
-    every between: TermId {
-      not (is_ancestor(stated, category, between) and is_ancestor(stated, between, parent))
-    }
-  }
+  claim every parent in parents { is_parent(stated, category, parent) }
 }
 
 proof fn clash_is_impossible(

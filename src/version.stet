@@ -1,12 +1,12 @@
 // What's deduced in one version of a catalog, asked by the names that both versions share.
-import ./grouping { Group, Grouping, are_groups, are_leaders }
+import ./grouping { Grouping, are_leaders }
 import ./inference { Fact }
 import ./meaning { follows }
 import ./names { NameId, Roster, is_roster }
 import ./numbering { is_goal }
-import ./placement
 import ./reasoner { Deductions, known_is_exact }
 import ./terms { TermId }
+import ./tree { Group, are_groups }
 
 pub type Version {
   pub readonly deduced: read Deductions,
@@ -37,7 +37,7 @@ pub spec fn is_under(version: Version, narrow: NameId, broad: NameId) -> Bool {
   is_possible(version, narrow)
     and version.roster.categories.get(narrow) is some(subject)
     and version.roster.categories.get(broad) is some(kind)
-    and placement.is_under(version.deduced.stated, subject, kind)
+    and tree.is_under(version.deduced.stated, subject, kind)
 }
 
 pub spec fn is_equivalent(version: Version, name: NameId, other: NameId) -> Bool {
@@ -158,7 +158,7 @@ fn Version.leading_parents(self, name: NameId) -> List<NameId> {
     parent_by_category(self, name, other)
     broader_is_possible(self, name, other)
     spec head = @leaders[@roster.categories[other]]
-    prove grouping.is_parent(@deduced.stated, leader, head)
+    prove tree.is_parent(@deduced.stated, leader, head)
     prove parents.has(@roster.names[head])
     under_by_category(self, other, @roster.names[head])
     under_by_category(self, @roster.names[head], other)
@@ -296,13 +296,13 @@ proof fn parent_by_category(version: Version, narrow: NameId, broad: NameId) {
 
   spec categories = version.roster.categories
   claim is_parent(version, narrow, broad)
-    == grouping.is_parent(version.deduced.stated, categories[narrow], categories[broad])
+    == tree.is_parent(version.deduced.stated, categories[narrow], categories[broad])
 
   stated = version.deduced.stated
 
   prove every between: TermId {
-    if placement.is_ancestor(stated, categories[narrow], between)
-        and placement.is_ancestor(stated, between, categories[broad]) {
+    if tree.is_ancestor(stated, categories[narrow], between)
+        and tree.is_ancestor(stated, between, categories[broad]) {
       not is_parent(version, narrow, broad)
     }
   } by {
@@ -316,15 +316,14 @@ proof fn ancestor_by_category(version: Version, narrow: NameId, broad: NameId) {
 
   spec categories = version.roster.categories
   claim is_ancestor(version, narrow, broad)
-    == placement.is_ancestor(version.deduced.stated, categories[narrow], categories[broad])
+    == tree.is_ancestor(version.deduced.stated, categories[narrow], categories[broad])
 }
 
 proof fn under_by_category(version: Version, narrow: NameId, broad: NameId) {
   require is_declared(version, narrow), is_declared(version, broad)
 
   spec categories = version.roster.categories
-  spec follows_there =
-    placement.is_under(version.deduced.stated, categories[narrow], categories[broad])
+  spec follows_there = tree.is_under(version.deduced.stated, categories[narrow], categories[broad])
   claim is_under(version, narrow, broad) == (is_possible(version, narrow) and follows_there)
   claim if is_possible(version, narrow) and follows_there { is_possible(version, broad) }
 }
