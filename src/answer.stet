@@ -5,7 +5,9 @@ import ./numbering { is_goal }
 import ./placement
 import ./reasoner { Deductions, known_is_exact }
 import ./terms { TermId }
-import ./tree { is_ancestor, is_equivalent, is_parent, is_possible, is_under, lose_nothing }
+import ./tree {
+  is_ancestor, is_equivalent, is_parent, is_possible, is_under, lose_nothing, none_hidden,
+}
 
 // One paragraph of an answer. `falls_under` and `impossible` are printed with their derivations.
 pub type Finding =
@@ -105,11 +107,11 @@ pub fn about_category(deduced: Deductions, category: TermId) -> List<Finding> {
 
   // The broader categories that are derived are direct parents, and each other one is above them.
   claim every broad in derived_above(stated, category, result) {
-    is_parent(stated, category, broad)
+    is_parent(stated, none_hidden, category, broad)
   }
 
   claim if is_possible(stated, category) {
-    lose_nothing(stated, category, derived_above(stated, category, result))
+    lose_nothing(stated, none_hidden, category, derived_above(stated, category, result))
   }
 
   :placed(equivalents, parents) =
@@ -119,7 +121,7 @@ pub fn about_category(deduced: Deductions, category: TermId) -> List<Finding> {
   if parents.is_empty() and others.is_empty() { return [:unplaced(category)] }
 
   // This only makes the proof quicker.
-  prove every parent in parents { is_parent(stated, category, parent) }
+  prove every parent in parents { is_parent(stated, none_hidden, category, parent) }
 
   // Each of these placements follows, so it was deduced and has a derivation.
   prove every parent in parents { is_backed(deduced, :falls_under(category, parent)) } by {
@@ -149,16 +151,16 @@ proof fn parents_are_derived(
   equivalents: [TermId],
   findings: [Finding],
 ) {
-  require lose_nothing(stated, category, parents)
-  require every parent in parents { is_parent(stated, category, parent) }
+  require lose_nothing(stated, none_hidden, category, parents)
+  require every parent in parents { is_parent(stated, none_hidden, category, parent) }
   require every other in equivalents { is_equivalent(stated, category, other) }
   require every broad: TermId {
     findings.has(:falls_under(category, broad)) == (parents.has(broad) or equivalents.has(broad))
   }
 
   spec derived = derived_above(stated, category, findings)
-  claim every broad in derived { is_parent(stated, category, broad) }
-  claim lose_nothing(stated, category, derived)
+  claim every broad in derived { is_parent(stated, none_hidden, category, broad) }
+  claim lose_nothing(stated, none_hidden, category, derived)
 
   prove every broad: TermId { derived.has(broad) == parents.has(broad) }
 }

@@ -6,7 +6,7 @@ import ./reasoner { Deductions }
 import ./terms { TermId, is_in_order }
 import ./tree {
   Group, are_groups, are_members, are_parents, are_unrelated, is_equivalent, is_leader, is_parent,
-  is_possible, lose_nothing,
+  is_possible, lose_nothing, none_hidden,
 }
 
 // The groups are kept by their leaders, and `leaders` has each possible category's.
@@ -25,7 +25,7 @@ pub spec fn are_impossible(stated: Definitions, categories: [TermId]) -> Bool {
 
 pub fn group(deduced: Deductions) -> Grouping {
   spec stated = deduced.stated
-  claim are_groups(stated, result.groups) and are_impossible(stated, result.impossible)
+  claim are_groups(stated, none_hidden, result.groups) and are_impossible(stated, result.impossible)
   claim are_leaders(stated, result.leaders)
 
   Gathered { places, leaders, impossible } = gather(deduced)
@@ -46,13 +46,14 @@ type Gathered { places: Map<TermId, Group>, leaders: Map<TermId, TermId>, imposs
 spec fn stand_for_parents(stated: Definitions, category: TermId, parents: [TermId]) -> Bool {
   opaque
   are_unrelated(stated, parents)
-    and lose_nothing(stated, category, parents)
-    and every parent in parents { is_parent(stated, category, parent) }
+    and lose_nothing(stated, none_hidden, category, parents)
+    and every parent in parents { is_parent(stated, none_hidden, category, parent) }
 }
 
 spec fn are_placed(stated: Definitions, places: Map<TermId, Group>) -> Bool {
   every leader, place in places {
-    are_members(stated, leader, place.members) and stand_for_parents(stated, leader, place.parents)
+    are_members(stated, none_hidden, leader, place.members)
+      and stand_for_parents(stated, leader, place.parents)
   }
 }
 
@@ -60,7 +61,7 @@ pub spec fn are_leaders(stated: Definitions, leaders: Map<TermId, TermId>) -> Bo
   every category: TermId {
     if is_possible(stated, category) {
       leaders.get(category) is some(leader)
-        and is_leader(stated, leader)
+        and is_leader(stated, none_hidden, leader)
         and is_equivalent(stated, leader, category)
     }
   }
@@ -68,14 +69,20 @@ pub spec fn are_leaders(stated: Definitions, leaders: Map<TermId, TermId>) -> Bo
 
 fn gather(deduced: Deductions) -> Gathered {
   spec stated = deduced.stated
-  claim every category: TermId { result.places.has(category) == is_leader(stated, category) }
+  claim every category: TermId {
+    result.places.has(category) == is_leader(stated, none_hidden, category)
+  }
+
   claim are_placed(stated, result.places) and are_leaders(stated, result.leaders)
   claim are_impossible(stated, result.impossible)
 
   var places = Map<TermId, Group>(), leaders = Map<TermId, TermId>(), impossible = List<TermId>()
   for at, category in deduced.stated.terms.ids() {
     invariant are_placed(stated, places) and is_in_order(impossible)
-    invariant every id: TermId { places.has(id) == (Int(id) < at and is_leader(stated, id)) }
+    invariant every id: TermId {
+      places.has(id) == (Int(id) < at and is_leader(stated, none_hidden, id))
+    }
+
     invariant every id: TermId {
       impossible.has(id)
         == (Int(id) < at and stated.is_category(id) and follows(stated, :impossible(id)))
@@ -132,7 +139,7 @@ fn leaders_of(
   proved require is_possible(stated, category) and stand_for_parents(stated, category, parents)
   proved require are_leaders(stated, leaders)
 
-  claim are_parents(stated, category, result)
+  claim are_parents(stated, none_hidden, category, result)
 
   renamed = parents.map(parent => leaders[parent])
   proof renamed_are_parents(stated, category, parents, renamed)
@@ -147,11 +154,12 @@ proof fn renamed_are_parents(
 ) {
   require stand_for_parents(stated, category, parents), renamed.size == parents.size
   require every at, parent in parents {
-    is_leader(stated, renamed[at]) and is_equivalent(stated, renamed[at], parent)
+    is_leader(stated, none_hidden, renamed[at]) and is_equivalent(stated, renamed[at], parent)
   }
 
-  claim renamed.all_distinct(each => each) and lose_nothing(stated, category, renamed)
+  claim renamed.all_distinct(each => each) and lose_nothing(stated, none_hidden, category, renamed)
   claim every other: TermId {
-    renamed.has(other) == (is_leader(stated, other) and is_parent(stated, category, other))
+    renamed.has(other)
+      == (is_leader(stated, none_hidden, other) and is_parent(stated, none_hidden, category, other))
   }
 }

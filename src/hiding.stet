@@ -1,100 +1,49 @@
-// Works out the places of the tree when some categories are hidden from it.
+// Takes the hidden categories out of the groups.
 import ./definitions { Definitions }
 import ./outline
-import ./terms { TermId, is_in_order }
-import ./tree { Group, are_groups, is_ancestor, is_equivalent, is_leader, is_possible, is_under }
-
-// Whether a place goes by this category, which is the first of its equivalents that isn't hidden.
-pub spec fn is_head(stated: Definitions, hidden: Set<TermId>, category: TermId) -> Bool {
-  is_possible(stated, category) and not hidden.has(category) and every other: TermId {
-    if is_equivalent(stated, category, other) and not hidden.has(other) { category <= other }
-  }
-}
-
-// Whether `broad` is strictly broader, with only hidden categories between the two.
-pub spec fn is_nearest(
-  stated: Definitions,
-  hidden: Set<TermId>,
-  narrow: TermId,
-  broad: TermId,
-) -> Bool {
-  is_ancestor(stated, narrow, broad) and every between: TermId {
-    if is_ancestor(stated, narrow, between) and is_ancestor(stated, between, broad) {
-      hidden.has(between)
-    }
-  }
-}
-
-pub spec fn are_shown_members(
-  stated: Definitions,
-  hidden: Set<TermId>,
-  head: TermId,
-  members: [TermId],
-) -> Bool {
-  is_in_order(members) and every other: TermId {
-    members.has(other) == (is_equivalent(stated, head, other) and not hidden.has(other))
-  }
-}
-
-pub spec fn are_shown_parents(
-  stated: Definitions,
-  hidden: Set<TermId>,
-  category: TermId,
-  parents: [TermId],
-) -> Bool {
-  is_in_order(parents) and every other: TermId {
-    parents.has(other)
-      == (is_head(stated, hidden, other) and is_nearest(stated, hidden, category, other))
-  }
-}
-
-// Whether these are just the places that the definitions imply for the categories that are shown.
-pub spec fn are_places(
-  stated: Definitions,
-  hidden: Set<TermId>,
-  places: Map<TermId, Group>,
-) -> Bool {
-  (every category: TermId { places.has(category) == is_head(stated, hidden, category) })
-    and every head, place in places {
-      are_shown_members(stated, hidden, head, place.members)
-        and are_shown_parents(stated, hidden, head, place.parents)
-    }
+import ./terms { TermId }
+import ./tree {
+  Group, are_groups, are_members, are_parents, is_ancestor, is_equivalent, is_leader, is_parent,
+  is_possible, is_under, none_hidden,
 }
 
 // Returns the groups without their hidden members, each led by the first member that remains, and
 // in that order. A group that has none left is dropped, and its children move up.
 pub fn hide(
   stated: Definitions,
-  groups: Map<TermId, Group>,
+  take groups: Map<TermId, Group>,
   hidden: Set<TermId>,
 ) -> Map<TermId, Group> {
-  proved require are_groups(stated, groups)
+  proved require are_groups(stated, none_hidden, groups)
 
-  claim are_places(stated, hidden, result)
+  claim are_groups(stated, hidden, result)
 
-  heads = heads_of(stated, groups, hidden)
-  var places = Map<TermId, Group>()
+  // The search below would only copy them.
+  if hidden.is_empty() { return groups }
+
+  new_leaders = new_leaders_of(stated, groups, hidden)
+  var kept = Map<TermId, Group>()
 
   // Groups that had the same parents get the same new ones, so siblings share one search.
   var moved = Map<List<TermId>, List<TermId>>()
-  order = heads.keys().sorted_by(each => heads[each])
+  order = new_leaders.keys().sorted_by(each => new_leaders[each])
   for at, leader in order {
-    invariant every head, place in places {
-      is_head(stated, hidden, head)
-        and are_shown_members(stated, hidden, head, place.members)
-        and are_shown_parents(stated, hidden, head, place.parents)
+    invariant every new_leader, group in kept {
+      is_leader(stated, hidden, new_leader)
+        and are_members(stated, hidden, new_leader, group.members)
+        and are_parents(stated, hidden, new_leader, group.parents)
     }
 
-    invariant every done in order[..at] { places.has(heads[done]) }
+    invariant every done in order[..at] { kept.has(new_leaders[done]) }
     invariant every other, group in groups {
-      if moved.get(group.parents) is some(found) { are_shown_parents(stated, hidden, other, found) }
+      if moved.get(group.parents) is some(found) { are_parents(stated, hidden, other, found) }
     }
 
     Group { members, parents } = groups[leader]
     if not moved.has(parents) {
-      found = parents_of(stated, groups, hidden, heads, leader)
+      found = parents_of(stated, groups, hidden, new_leaders, leader)
       prove every other, group in groups {
-        if group.parents == parents { are_shown_parents(stated, hidden, other, found) }
+        if group.parents == parents { are_parents(stated, hidden, other, found) }
       } by {
         siblings_are_alike(stated, groups, leader, other)
         alike_share_parents(stated, hidden, leader, other, found)
@@ -103,92 +52,110 @@ pub fn hide(
       moved[parents] = found
     }
 
-    proof alike_share_parents(stated, hidden, leader, heads[leader], moved[parents])
-    places[heads[leader]] = Group {
-      members: members.filter(member => not hidden.has(member)),
-      parents: moved[parents],
-    }
+    new_leader = new_leaders[leader]
+    remaining = members.filter(member => not hidden.has(member))
+    prove are_members(stated, hidden, new_leader, remaining)
+    proof alike_share_parents(stated, hidden, leader, new_leader, moved[parents])
+    kept[new_leader] = Group { members: remaining, parents: moved[parents] }
   }
 
-  places
+  kept
 }
 
-spec fn are_heads(stated: Definitions, hidden: Set<TermId>, heads: Map<TermId, TermId>) -> Bool {
-  (every leader, head in heads {
-    is_leader(stated, leader)
-      and is_head(stated, hidden, head)
-      and is_equivalent(stated, leader, head)
+spec fn are_new_leaders(
+  stated: Definitions,
+  hidden: Set<TermId>,
+  new_leaders: Map<TermId, TermId>,
+) -> Bool {
+  (every leader, new_leader in new_leaders {
+    is_leader(stated, none_hidden, leader)
+      and is_leader(stated, hidden, new_leader)
+      and is_equivalent(stated, leader, new_leader)
   })
     and every category: TermId {
       if is_possible(stated, category) and not hidden.has(category) {
-        any leader, _ in heads { is_equivalent(stated, leader, category) }
+        any leader, _ in new_leaders { is_equivalent(stated, leader, category) }
       }
     }
 }
 
-// Returns the first member that isn't hidden, by its group's leader, for each group that has one.
-fn heads_of(
+// Returns the leader that each group has once the hidden categories are gone, by the one that it
+// has now. A group that will have no members isn't listed.
+fn new_leaders_of(
   stated: Definitions,
   groups: Map<TermId, Group>,
   hidden: Set<TermId>,
 ) -> Map<TermId, TermId> {
-  proved require are_groups(stated, groups)
+  proved require are_groups(stated, none_hidden, groups)
 
-  claim are_heads(stated, hidden, result)
+  claim are_new_leaders(stated, hidden, result)
 
-  var heads = Map<TermId, TermId>()
+  var new_leaders = Map<TermId, TermId>()
   for leader, group in groups {
     invariant every done, each in groups {
-      _rest.has(done) or heads.has(done) or every member in each.members { hidden.has(member) }
+      _rest.has(done)
+        or new_leaders.has(done)
+        or every member in each.members { hidden.has(member) }
     }
 
-    if group.members.first_where(member => not hidden.has(member)) is some(head) {
-      proof first_shown_is_head(stated, hidden, leader, group.members, head)
-      heads[leader] = head
+    if group.members.first_where(member => not hidden.has(member)) is some(new_leader) {
+      proof first_remaining_leads(stated, hidden, leader, group.members, new_leader)
+      new_leaders[leader] = new_leader
     }
   }
 
   prove every category: TermId {
     if is_possible(stated, category) and not hidden.has(category) {
-      any leader, _ in heads { is_equivalent(stated, leader, category) }
+      any leader, _ in new_leaders { is_equivalent(stated, leader, category) }
     }
   } by {
-    tree.has_a_leader(stated, category)
+    tree.has_a_leader(stated, none_hidden, category)
   }
 
-  heads
+  new_leaders
 }
 
 fn parents_of(
   stated: Definitions,
   groups: Map<TermId, Group>,
   hidden: Set<TermId>,
-  heads: Map<TermId, TermId>,
+  new_leaders: Map<TermId, TermId>,
   leader: TermId,
 ) -> List<TermId> {
-  proved require are_groups(stated, groups)
-    and are_heads(stated, hidden, heads)
+  proved require are_groups(stated, none_hidden, groups)
+    and are_new_leaders(stated, hidden, new_leaders)
     and groups.has(leader)
 
-  claim are_shown_parents(stated, hidden, leader, result)
+  claim are_parents(stated, hidden, leader, result)
 
-  nearest = nearest_remaining(stated, groups, heads, leader)
-  renamed = nearest.map(each => heads[each])
-  proof renamed_are_parents(stated, hidden, heads, leader, nearest, renamed)
-  renamed.sorted()
+  nearest = nearest_remaining(stated, groups, new_leaders, leader)
+  renamed = nearest.map(each => new_leaders[each])
+  proof new_leaders_are_parents(stated, hidden, new_leaders, leader, nearest, renamed)
+  parents = renamed.sorted()
+  prove every broad: TermId {
+    if is_ancestor(stated, leader, broad) and not hidden.has(broad) {
+      any parent in parents { is_under(stated, parent, broad) }
+    }
+  } by {
+    tree.is_above_a_parent(stated, hidden, leader, parents, broad)
+  }
+
+  parents
 }
 
 spec fn are_nearest_remaining(
   stated: Definitions,
-  heads: Map<TermId, TermId>,
+  new_leaders: Map<TermId, TermId>,
   leader: TermId,
   nearest: [TermId],
 ) -> Bool {
   nearest.all_distinct(each => each) and every other: TermId {
     nearest.has(other)
-      == (heads.has(other) and is_ancestor(stated, leader, other) and every between, _ in heads {
-        not (is_ancestor(stated, leader, between) and is_ancestor(stated, between, other))
-      })
+      == (new_leaders.has(other)
+        and is_ancestor(stated, leader, other)
+        and every between, _ in new_leaders {
+          not (is_ancestor(stated, leader, between) and is_ancestor(stated, between, other))
+        })
   }
 }
 
@@ -197,47 +164,48 @@ spec fn are_nearest_remaining(
 fn nearest_remaining(
   stated: Definitions,
   groups: Map<TermId, Group>,
-  heads: Map<TermId, TermId>,
+  new_leaders: Map<TermId, TermId>,
   leader: TermId,
 ) -> List<TermId> {
-  proved require are_groups(stated, groups) and groups.has(leader)
-  proved require every other, _ in heads { groups.has(other) }
+  proved require are_groups(stated, none_hidden, groups) and groups.has(leader)
+  proved require every other, _ in new_leaders { groups.has(other) }
 
-  claim are_nearest_remaining(stated, heads, leader, result)
+  claim are_nearest_remaining(stated, new_leaders, leader, result)
 
   parents = groups[leader].parents
-  if parents.all(parent => heads.has(parent)) { return parents }
+  if parents.all(parent => new_leaders.has(parent)) { return parents }
 
-  remaining = remaining_above(stated, groups, heads, leader)
+  remaining = remaining_above(stated, groups, new_leaders, leader)
   indirect = above(stated, groups, remaining)
   nearest = remaining.filter(other => not indirect.has(other))
-  proof rest_are_nearest(stated, heads, leader, remaining, indirect, nearest)
+  proof rest_are_nearest(stated, new_leaders, leader, remaining, indirect, nearest)
   nearest
 }
 
 fn remaining_above(
   stated: Definitions,
   groups: Map<TermId, Group>,
-  heads: Map<TermId, TermId>,
+  new_leaders: Map<TermId, TermId>,
   leader: TermId,
 ) -> List<TermId> {
-  proved require are_groups(stated, groups) and groups.has(leader)
-  proved require every other, _ in heads { groups.has(other) }
+  proved require are_groups(stated, none_hidden, groups) and groups.has(leader)
+  proved require every other, _ in new_leaders { groups.has(other) }
 
   claim result.all_distinct(each => each)
   claim every other: TermId {
-    result.has(other) == (heads.has(other) and is_ancestor(stated, leader, other))
+    result.has(other) == (new_leaders.has(other) and is_ancestor(stated, leader, other))
   }
 
   ancestors = above(stated, groups, [leader])
   prove every other: TermId { ancestors.keys().has(other) == ancestors.has(other) }
-  prove every other, _ in heads { ancestors.has(other) == is_ancestor(stated, leader, other) }
-  ancestors.keys().filter(other => heads.has(other))
+  prove every other, _ in new_leaders { ancestors.has(other) == is_ancestor(stated, leader, other) }
+  ancestors.keys().filter(other => new_leaders.has(other))
 }
 
 // Returns the leaders of the groups that are above any of these.
 fn above(stated: Definitions, groups: Map<TermId, Group>, leaders: [TermId]) -> Set<TermId> {
-  proved require are_groups(stated, groups) and every leader in leaders { groups.has(leader) }
+  proved require are_groups(stated, none_hidden, groups)
+    and every leader in leaders { groups.has(leader) }
 
   claim every other: TermId {
     result.has(other)
@@ -285,7 +253,7 @@ proof fn ancestor_is_found(
   narrow: TermId,
   broad: TermId,
 ) {
-  require are_groups(stated, groups),
+  require are_groups(stated, none_hidden, groups),
     groups.has(narrow),
     groups.has(broad),
     is_ancestor(stated, narrow, broad)
@@ -307,33 +275,33 @@ proof fn ancestor_is_found(
   }
 }
 
-proof fn first_shown_is_head(
+proof fn first_remaining_leads(
   stated: Definitions,
   hidden: Set<TermId>,
   leader: TermId,
   members: [TermId],
-  head: TermId,
+  new_leader: TermId,
 ) {
-  require is_possible(stated, leader), tree.are_members(stated, leader, members)
+  require is_possible(stated, leader), are_members(stated, none_hidden, leader, members)
   require any at in 0..members.size {
-    members[at] == head and every i in 0..at { hidden.has(members[i]) }
+    members[at] == new_leader and every i in 0..at { hidden.has(members[i]) }
   }
 
-  require not hidden.has(head)
+  require not hidden.has(new_leader)
 
-  claim is_head(stated, hidden, head) and is_equivalent(stated, leader, head)
+  claim is_leader(stated, hidden, new_leader) and is_equivalent(stated, leader, new_leader)
 }
 
 proof fn rest_are_nearest(
   stated: Definitions,
-  heads: Map<TermId, TermId>,
+  new_leaders: Map<TermId, TermId>,
   leader: TermId,
   remaining: [TermId],
   indirect: Set<TermId>,
   nearest: [TermId],
 ) {
   require every other: TermId {
-    remaining.has(other) == (heads.has(other) and is_ancestor(stated, leader, other))
+    remaining.has(other) == (new_leaders.has(other) and is_ancestor(stated, leader, other))
   }
 
   require every other in remaining {
@@ -345,7 +313,7 @@ proof fn rest_are_nearest(
     nearest.has(other) == (remaining.has(other) and not indirect.has(other))
   }
 
-  claim are_nearest_remaining(stated, heads, leader, nearest)
+  claim are_nearest_remaining(stated, new_leaders, leader, nearest)
 }
 
 spec fn have_same_ancestors(stated: Definitions, one: TermId, another: TermId) -> Bool {
@@ -360,7 +328,7 @@ proof fn siblings_are_alike(
   one: TermId,
   another: TermId,
 ) {
-  require are_groups(stated, groups), groups.has(one), groups.has(another)
+  require are_groups(stated, none_hidden, groups), groups.has(one), groups.has(another)
   require groups[one].parents == groups[another].parents
 
   claim have_same_ancestors(stated, one, another)
@@ -373,83 +341,41 @@ proof fn alike_share_parents(
   another: TermId,
   parents: [TermId],
 ) {
-  require have_same_ancestors(stated, one, another), are_shown_parents(stated, hidden, one, parents)
+  require have_same_ancestors(stated, one, another), are_parents(stated, hidden, one, parents)
 
-  claim are_shown_parents(stated, hidden, another, parents)
+  claim are_parents(stated, hidden, another, parents)
 }
 
-proof fn renamed_are_parents(
+proof fn new_leaders_are_parents(
   stated: Definitions,
   hidden: Set<TermId>,
-  heads: Map<TermId, TermId>,
+  new_leaders: Map<TermId, TermId>,
   leader: TermId,
   nearest: [TermId],
   renamed: [TermId],
 ) {
   require is_possible(stated, leader),
-    are_heads(stated, hidden, heads),
-    are_nearest_remaining(stated, heads, leader, nearest)
+    are_new_leaders(stated, hidden, new_leaders),
+    are_nearest_remaining(stated, new_leaders, leader, nearest)
   require renamed.size == nearest.size,
-    every at, parent in nearest { heads.get(parent) == renamed[at] }
+    every at, parent in nearest { new_leaders.get(parent) == renamed[at] }
 
   claim renamed.all_distinct(each => each)
   claim every other: TermId {
     renamed.has(other)
-      == (is_head(stated, hidden, other) and is_nearest(stated, hidden, leader, other))
-  }
-}
-
-// With nothing hidden, the places are the groups.
-pub proof fn nothing_hidden(stated: Definitions, hidden: Set<TermId>, groups: Map<TermId, Group>) {
-  require hidden.is_empty(), are_groups(stated, groups)
-
-  claim are_places(stated, hidden, groups)
-}
-
-pub proof fn has_a_head(stated: Definitions, hidden: Set<TermId>, category: TermId) {
-  require is_possible(stated, category), not hidden.has(category)
-  decreases Int(category)
-
-  claim any head: TermId {
-    is_head(stated, hidden, head) and is_equivalent(stated, head, category)
+      == (is_leader(stated, hidden, other) and is_parent(stated, hidden, leader, other))
   }
 
-  prove every other: TermId {
-    if is_equivalent(stated, category, other) and not hidden.has(other) and other < category {
-      any head: TermId {
-        is_head(stated, hidden, head) and is_equivalent(stated, head, category)
-      }
-    }
+  prove every other, new_leader in new_leaders {
+    nearest.has(other) == is_parent(stated, hidden, leader, new_leader)
   } by {
-    has_a_head(stated, hidden, other)
-  }
-}
-
-// No placement is lost: a broader category that's shown is at or above one of the place's parents.
-pub proof fn is_above_a_parent(
-  stated: Definitions,
-  hidden: Set<TermId>,
-  places: Map<TermId, Group>,
-  head: TermId,
-  broad: TermId,
-) {
-  require are_places(stated, hidden, places), places.has(head)
-  require is_ancestor(stated, head, broad), not hidden.has(broad)
-  decreases places.keys().count(other => is_ancestor(stated, other, broad))
-
-  claim any parent in places[head].parents { is_under(stated, parent, broad) }
-
-  tree.broader_is_possible(stated, head, broad)
-  has_a_head(stated, hidden, broad)
-  prove every between: TermId {
-    if is_ancestor(stated, head, between)
-        and is_ancestor(stated, between, broad)
-        and not hidden.has(between) {
-      any parent in places[head].parents { is_under(stated, parent, broad) }
+    prove every between: TermId {
+      if is_ancestor(stated, leader, between) { is_possible(stated, between) }
+    } by {
+      tree.broader_is_possible(stated, leader, between)
     }
-  } by {
-    tree.broader_is_possible(stated, head, between)
-    has_a_head(stated, hidden, between)
-    is_above_a_parent(stated, hidden, places, head, between)
+
+    prove if nearest.has(other) { is_parent(stated, hidden, leader, other) }
+    prove if is_parent(stated, hidden, leader, other) { nearest.has(other) }
   }
 }

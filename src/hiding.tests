@@ -3,13 +3,13 @@ import ./helpers
 import ./parser
 import ./reasoner
 
-// Returns a line for each place that's left without the helpers, with its names and its parents.
-fn places_in(text: Str) -> List<Text> {
+// Returns a line for each group that's left without the helpers, with its names and its parents.
+fn groups_in(text: Str) -> List<Text> {
   stated = parser.parse(text)
   groups = grouping.group(reasoner.deduce(stated)).groups
-  hide(stated, groups, helpers.find(stated)).values().map(place => {
-    members = place.members.map(member => stated.text(member)).join(" = ")
-    "{members} [{place.parents.map(parent => stated.text(parent)).join(", ")}]"
+  hide(stated, groups, helpers.find(stated)).values().map(group => {
+    members = group.members.map(member => stated.text(member)).join(" = ")
+    "{members} [{group.parents.map(parent => stated.text(parent)).join(", ")}]"
   })
 }
 
@@ -24,10 +24,10 @@ test "children move up past each helper, and reach a parent only once" {
     category _Used
     category Junk is _Used
     """
-  expect places_in(text) == ["Optics []", "Fragile []", "Lens [Optics, Fragile]", "Junk []"]
+  expect groups_in(text) == ["Optics []", "Fragile []", "Lens [Optics, Fragile]", "Junk []"]
 }
 
-test "a place goes by its first remaining name, and is ordered by it" {
+test "a group goes by its first remaining name, and is ordered by it" {
   text = """
     category _Glass
     category Gift
@@ -35,7 +35,7 @@ test "a place goes by its first remaining name, and is ordered by it" {
     category レンズ means Lens
     category Zoom is _Glass and Gift
     """
-  expect places_in(text) == ["Gift []", "Lens = レンズ []", "Zoom [Gift, Lens]"]
+  expect groups_in(text) == ["Gift []", "Lens = レンズ []", "Zoom [Gift, Lens]"]
 }
 
 test "a child doesn't move up to a parent that it's already further below" {
@@ -47,5 +47,5 @@ test "a child doesn't move up to a parent that it's already further below" {
     category _Round is Lens
     category Zoom is _Glass and {each("Lens", "_Round")}
     """
-  expect places_in(text) == ["Item []", "Optics [Item]", "Lens [Optics]", "Zoom [Lens]"]
+  expect groups_in(text) == ["Item []", "Optics [Item]", "Lens [Optics]", "Zoom [Lens]"]
 }

@@ -2,32 +2,34 @@
 import ./definitions { Definitions }
 import ./grouping { Grouping, are_impossible }
 import ./helpers { is_helper }
-import ./hiding { are_places, are_shown_members, is_head, is_nearest }
+import ./hiding
 import ./outline { Row, has_all_children, has_row, is_child, is_indented, is_shown, marks_repeats }
 import ./reasoner { Deductions }
 import ./terms { TermId }
-import ./tree { Group, are_groups, is_ancestor, is_equivalent, is_possible, is_under }
+import ./tree {
+  Group, are_groups, are_members, is_ancestor, is_equivalent, is_leader, is_parent, is_possible,
+  is_under, none_hidden,
+}
 
 pub type Hierarchy {
   pub readonly stated: read Definitions,
   pub readonly hidden: Set<TermId>,  // These categories are left out of the tree.
-  places: Map<TermId, Group>,
+  groups: Map<TermId, Group>,
   pub readonly rows: List<Row>,
   pub readonly duplicates: List<List<TermId>>,
   pub readonly impossible: List<TermId>,
 }
-  claim are_places(@stated, @hidden, @places) and are_impossible(@stated, @impossible)
-  claim if @hidden.is_empty() { are_groups(@stated, @places) }
+  claim are_groups(@stated, @hidden, @groups) and are_impossible(@stated, @impossible)
   claim are_duplicates(@stated, @duplicates)
   claim is_indented(@rows) and marks_repeats(@rows)
-  // A place is printed under each of its direct parents, and nowhere else.
+  // A group is printed under each of its direct parents, and nowhere else.
   claim every leader: TermId {
     every parent: TermId? {
       has_row(@rows, leader, parent) == belongs(@stated, @hidden, leader, parent)
     }
   }
 
-// Whether the category leads a place that belongs just below `parent`, or at the top if that's
+// Whether the category leads a group that belongs just below `parent`, or at the top if that's
 // none.
 pub spec fn belongs(
   stated: Definitions,
@@ -35,8 +37,8 @@ pub spec fn belongs(
   leader: TermId,
   parent: TermId?,
 ) -> Bool {
-  is_head(stated, hidden, leader) and match parent {
-    some(broad) => is_head(stated, hidden, broad) and is_nearest(stated, hidden, leader, broad)
+  is_leader(stated, hidden, leader) and match parent {
+    some(broad) => is_leader(stated, hidden, broad) and is_parent(stated, hidden, leader, broad)
     none => every broad: TermId { hidden.has(broad) or not is_ancestor(stated, leader, broad) }
   }
 }
@@ -61,24 +63,20 @@ pub fn Hierarchy.new(deduced: Deductions, no_helpers: Bool) -> Hierarchy {
     result.hidden.has(id) == (no_helpers and is_helper(stated, id))
   }
 
-  Grouping { groups, impossible, .. } = grouping.group(deduced)
-  duplicates = duplicates_in(deduced.stated, groups)
+  Grouping { groups: all, impossible, .. } = grouping.group(deduced)
+  duplicates = duplicates_in(deduced.stated, all)
   hidden = if no_helpers { helpers.find(deduced.stated) } else { Set<TermId>() }
-  prove if hidden.is_empty() { are_places(stated, hidden, groups) } by {
-    hiding.nothing_hidden(stated, hidden, groups)
-  }
-
-  places = if hidden.is_empty() { groups } else { hiding.hide(deduced.stated, groups, hidden) }
-  rows = outline.rows(places)
-  proof rows_are_exact(stated, hidden, places, rows)
-  Hierarchy { stated: deduced.stated, hidden, places, rows, duplicates, impossible }
+  groups = hiding.hide(deduced.stated, all, hidden)
+  rows = outline.rows(groups)
+  proof rows_are_exact(stated, hidden, groups, rows)
+  Hierarchy { stated: deduced.stated, hidden, groups, rows, duplicates, impossible }
 }
 
-// Returns the names that share the row's place.
+// Returns the names in the row's group.
 pub fn Hierarchy.members(self, row: Row) -> [TermId] {
-  claim if @rows.has(row) { are_shown_members(@stated, @hidden, row.leader, result) }
+  claim if @rows.has(row) { are_members(@stated, @hidden, row.leader, result) }
 
-  @places[row.leader].members
+  @groups[row.leader].members
 }
 
 // Returns the direct parents besides the one that this row is under.
@@ -90,12 +88,12 @@ pub fn Hierarchy.other_parents(self, row: Row) -> List<TermId> {
   }
 
   prove if @rows.has(row) { has_row(@rows, row.leader, row.parent) }
-  @places[row.leader].parents.filter(other => other != row.parent)
+  @groups[row.leader].parents.filter(other => other != row.parent)
 }
 
 // Returns the members of each group that has more than one.
 fn duplicates_in(stated: Definitions, groups: Map<TermId, Group>) -> List<List<TermId>> {
-  proved require are_groups(stated, groups)
+  proved require are_groups(stated, none_hidden, groups)
 
   claim are_duplicates(stated, result)
 
@@ -141,13 +139,13 @@ pub proof fn is_listed_once(hierarchy: Hierarchy, category: TermId) {
   }
 
   if is_possible(stated, category) {
-    hiding.has_a_head(stated, hidden, category)
+    tree.has_a_leader(stated, hidden, category)
     prove every leader: TermId {
-      if is_head(stated, hidden, leader) { is_shown(rows, leader) }
+      if is_leader(stated, hidden, leader) { is_shown(rows, leader) }
     } by {
-      parents = hierarchy.places[leader].parents
+      parents = hierarchy.groups[leader].parents
       if parents.is_empty() {
-        child_belongs(stated, hidden, hierarchy.places, leader, none)
+        child_belongs(stated, hidden, hierarchy.groups, leader, none)
       } else {
         prove has_row(rows, leader, parents[0])
       }
@@ -164,7 +162,7 @@ pub proof fn is_never_named(hierarchy: Hierarchy, row: Row, category: TermId) {
 }
 
 // No placement is lost: each broader category that isn't hidden is at or above a parent that the
-// place is printed under.
+// group is printed under.
 pub proof fn keeps_placement(hierarchy: Hierarchy, row: Row, broad: TermId) {
   spec stated = hierarchy.stated
 
@@ -175,14 +173,13 @@ pub proof fn keeps_placement(hierarchy: Hierarchy, row: Row, broad: TermId) {
     has_row(hierarchy.rows, row.leader, parent) and is_under(stated, parent, broad)
   }
 
-  hiding.is_above_a_parent(stated, hierarchy.hidden, hierarchy.places, row.leader, broad)
-  prove every parent in hierarchy.places[row.leader].parents {
+  prove every parent in hierarchy.groups[row.leader].parents {
     has_row(hierarchy.rows, row.leader, parent)
   }
 }
 
 pub spec fn names(hierarchy: Hierarchy, row: Row, category: TermId) -> Bool {
-  hierarchy.places.get(row.leader) is some(group) and group.members.has(category)
+  hierarchy.groups.get(row.leader) is some(group) and group.members.has(category)
 }
 
 proof fn share_a_group(
@@ -191,12 +188,12 @@ proof fn share_a_group(
   category: TermId,
   other: TermId,
 ) {
-  require are_groups(stated, groups)
+  require are_groups(stated, none_hidden, groups)
 
   claim (any _, group in groups { group.members.has(category) and group.members.has(other) })
     == (is_possible(stated, category) and is_equivalent(stated, category, other))
 
-  if is_possible(stated, category) { tree.has_a_leader(stated, category) }
+  if is_possible(stated, category) { tree.has_a_leader(stated, none_hidden, category) }
   prove every leader, group in groups {
     if group.members.has(category) { is_possible(stated, category) }
   } by {
@@ -207,20 +204,20 @@ proof fn share_a_group(
 proof fn rows_are_exact(
   stated: Definitions,
   hidden: Set<TermId>,
-  places: Map<TermId, Group>,
+  groups: Map<TermId, Group>,
   rows: [Row],
 ) {
-  require are_places(stated, hidden, places), has_all_children(places, rows)
-  require every row in rows { is_child(places, row.leader, row.parent) }
+  require are_groups(stated, hidden, groups), has_all_children(groups, rows)
+  require every row in rows { is_child(groups, row.leader, row.parent) }
 
   claim every leader: TermId {
     every parent: TermId? {
       has_row(rows, leader, parent) == belongs(stated, hidden, leader, parent)
     }
   } by {
-    child_belongs(stated, hidden, places, leader, parent)
-    if parent is some(broad) and is_head(stated, hidden, broad) {
-      is_reached(stated, hidden, places, rows, broad)
+    child_belongs(stated, hidden, groups, leader, parent)
+    if parent is some(broad) and is_leader(stated, hidden, broad) {
+      is_reached(stated, hidden, groups, rows, broad)
     }
   }
 }
@@ -228,45 +225,38 @@ proof fn rows_are_exact(
 proof fn child_belongs(
   stated: Definitions,
   hidden: Set<TermId>,
-  places: Map<TermId, Group>,
+  groups: Map<TermId, Group>,
   leader: TermId,
   parent: TermId?,
 ) {
-  require are_places(stated, hidden, places)
+  require are_groups(stated, hidden, groups)
 
-  claim is_child(places, leader, parent) == belongs(stated, hidden, leader, parent)
+  claim is_child(groups, leader, parent) == belongs(stated, hidden, leader, parent)
 
-  if places.get(leader) is some(place) {
-    prove if not place.parents.is_empty() { is_ancestor(stated, leader, place.parents[0]) }
-    prove every broad: TermId {
-      if is_ancestor(stated, leader, broad) and not hidden.has(broad) {
-        not place.parents.is_empty()
-      }
-    } by {
-      hiding.is_above_a_parent(stated, hidden, places, leader, broad)
-    }
+  if groups.get(leader) is some(group) {
+    prove if not group.parents.is_empty() { is_ancestor(stated, leader, group.parents[0]) }
   }
 }
 
-// The walk starts at the top, so it would miss a place on a cycle of parents. But each parent has
-// fewer places above it than its child has.
+// The walk starts at the top, so it would miss a group on a cycle of parents. But each parent has
+// fewer groups above it than its child has.
 proof fn is_reached(
   stated: Definitions,
   hidden: Set<TermId>,
-  places: Map<TermId, Group>,
+  groups: Map<TermId, Group>,
   rows: [Row],
   leader: TermId,
 ) {
-  require are_places(stated, hidden, places), has_all_children(places, rows), places.has(leader)
-  decreases tree.count_above(stated, places.keys(), leader)
+  require are_groups(stated, hidden, groups), has_all_children(groups, rows), groups.has(leader)
+  decreases tree.count_above(stated, groups.keys(), leader)
 
   claim is_shown(rows, leader)
 
-  parents = places[leader].parents
+  parents = groups[leader].parents
   if parents.is_empty() {
-    prove is_child(places, leader, none)
+    prove is_child(groups, leader, none)
   } else {
-    prove is_child(places, leader, parents[0])
-    is_reached(stated, hidden, places, rows, parents[0])
+    prove is_child(groups, leader, parents[0])
+    is_reached(stated, hidden, groups, rows, parents[0])
   }
 }

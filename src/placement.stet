@@ -3,7 +3,9 @@ import ./definitions { Definitions, Exclusion }
 import ./meaning { follows }
 import ./reasoner { Deductions }
 import ./terms { TermId }
-import ./tree { are_unrelated, is_ancestor, is_equivalent, is_parent, is_under, lose_nothing }
+import ./tree {
+  are_unrelated, is_ancestor, is_equivalent, is_parent, is_under, lose_nothing, none_hidden,
+}
 
 // `equivalents` has the category itself too. Of parents that are equivalent, only one is listed.
 pub type Placement = impossible | placed(equivalents: List<TermId>, parents: List<TermId>)
@@ -37,10 +39,10 @@ pub fn place(deduced: Deductions, category: TermId) -> Placement {
   // Every parent is direct, and none is listed twice, even by another name.
   claim if result is :placed(_, parents) {
     are_unrelated(stated, parents)
-      and every parent in parents { is_parent(stated, category, parent) }
+      and every parent in parents { is_parent(stated, none_hidden, category, parent) }
   }
 
-  claim if result is :placed(_, parents) { lose_nothing(stated, category, parents) }
+  claim if result is :placed(_, parents) { lose_nothing(stated, none_hidden, category, parents) }
 
   if deduced.is_impossible(category) { return :impossible }
 
@@ -137,9 +139,9 @@ proof fn narrowest_are_direct(
 ) {
   require every other: TermId { ancestors.has(other) == is_ancestor(stated, category, other) }
   require are_unrelated(stated, parents), every parent in parents { ancestors.has(parent) }
-  require lose_nothing(stated, category, parents)
+  require lose_nothing(stated, none_hidden, category, parents)
 
-  claim every parent in parents { is_parent(stated, category, parent) }
+  claim every parent in parents { is_parent(stated, none_hidden, category, parent) }
 }
 
 proof fn clash_is_impossible(

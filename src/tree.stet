@@ -1,9 +1,15 @@
 // What the tree of categories has to be, in terms of what follows from the definitions.
+//
+// Equivalent categories form a group, which has one place in the tree. `hidden` has the categories
+// that are left out of it, as helpers are by --no-helpers.
 import ./definitions { Definitions }
 import ./meaning { follows }
 import ./terms { TermId, is_in_order }
 
-// The first member that was declared leads a group. `parents` has the leaders of other groups.
+pub const none_hidden: Set<TermId> = Set()
+
+// The first member leads a group, which goes by its name. `parents` has the leaders of other
+// groups.
 pub data Group { members: List<TermId>, parents: List<TermId> }
 
 pub spec fn is_under(stated: Definitions, narrow: TermId, broad: TermId) -> Bool {
@@ -34,44 +40,74 @@ pub spec fn is_equivalent(stated: Definitions, category: TermId, other: TermId) 
     and is_under(stated, other, category)
 }
 
-pub spec fn is_leader(stated: Definitions, category: TermId) -> Bool {
-  is_possible(stated, category) and every other: TermId {
-    if is_equivalent(stated, category, other) { category <= other }
+// Whether it's the first of its equivalents that isn't hidden.
+pub spec fn is_leader(stated: Definitions, hidden: Set<TermId>, category: TermId) -> Bool {
+  is_possible(stated, category) and not hidden.has(category) and every other: TermId {
+    if is_equivalent(stated, category, other) and not hidden.has(other) { category <= other }
   }
 }
 
-// Whether `broad` is strictly broader, with no category between the two.
-pub spec fn is_parent(stated: Definitions, narrow: TermId, broad: TermId) -> Bool {
+// Whether `broad` is strictly broader, and any category between the two is hidden.
+pub spec fn is_parent(
+  stated: Definitions,
+  hidden: Set<TermId>,
+  narrow: TermId,
+  broad: TermId,
+) -> Bool {
   is_ancestor(stated, narrow, broad) and every between: TermId {
-    not (is_ancestor(stated, narrow, between) and is_ancestor(stated, between, broad))
+    if is_ancestor(stated, narrow, between) and is_ancestor(stated, between, broad) {
+      hidden.has(between)
+    }
   }
 }
 
-pub spec fn are_members(stated: Definitions, leader: TermId, members: [TermId]) -> Bool {
-  is_in_order(members)
-    and every other: TermId { members.has(other) == is_equivalent(stated, leader, other) }
+pub spec fn are_members(
+  stated: Definitions,
+  hidden: Set<TermId>,
+  leader: TermId,
+  members: [TermId],
+) -> Bool {
+  is_in_order(members) and every other: TermId {
+    members.has(other) == (is_equivalent(stated, leader, other) and not hidden.has(other))
+  }
 }
 
-// Whether each broader category is at or above one of the parents.
-pub spec fn lose_nothing(stated: Definitions, category: TermId, parents: [TermId]) -> Bool {
+// Whether each broader category that isn't hidden is at or above one of the parents.
+pub spec fn lose_nothing(
+  stated: Definitions,
+  hidden: Set<TermId>,
+  category: TermId,
+  parents: [TermId],
+) -> Bool {
   every other: TermId {
-    if is_ancestor(stated, category, other) {
+    if is_ancestor(stated, category, other) and not hidden.has(other) {
       any parent in parents { is_under(stated, parent, other) }
     }
   }
 }
 
-pub spec fn are_parents(stated: Definitions, category: TermId, parents: [TermId]) -> Bool {
-  is_in_order(parents) and lose_nothing(stated, category, parents) and every other: TermId {
-    parents.has(other) == (is_leader(stated, other) and is_parent(stated, category, other))
+pub spec fn are_parents(
+  stated: Definitions,
+  hidden: Set<TermId>,
+  category: TermId,
+  parents: [TermId],
+) -> Bool {
+  is_in_order(parents) and lose_nothing(stated, hidden, category, parents) and every other: TermId {
+    parents.has(other)
+      == (is_leader(stated, hidden, other) and is_parent(stated, hidden, category, other))
   }
 }
 
-// Whether these are just the groups that the definitions imply.
-pub spec fn are_groups(stated: Definitions, groups: Map<TermId, Group>) -> Bool {
-  (every category: TermId { groups.has(category) == is_leader(stated, category) })
+// Whether these are just the groups that the definitions imply, each under its leader.
+pub spec fn are_groups(
+  stated: Definitions,
+  hidden: Set<TermId>,
+  groups: Map<TermId, Group>,
+) -> Bool {
+  (every category: TermId { groups.has(category) == is_leader(stated, hidden, category) })
     and every leader, group in groups {
-      are_members(stated, leader, group.members) and are_parents(stated, leader, group.parents)
+      are_members(stated, hidden, leader, group.members)
+        and are_parents(stated, hidden, leader, group.parents)
     }
 }
 
@@ -86,22 +122,56 @@ pub proof fn broader_is_possible(stated: Definitions, narrow: TermId, broad: Ter
   claim is_possible(stated, broad)
 }
 
-pub proof fn has_a_leader(stated: Definitions, category: TermId) {
-  require is_possible(stated, category)
+pub proof fn has_a_leader(stated: Definitions, hidden: Set<TermId>, category: TermId) {
+  require is_possible(stated, category), not hidden.has(category)
   decreases Int(category)
 
   claim any leader: TermId {
-    is_leader(stated, leader) and is_equivalent(stated, leader, category)
+    is_leader(stated, hidden, leader) and is_equivalent(stated, leader, category)
   }
 
   prove every other: TermId {
-    if is_equivalent(stated, category, other) and other < category {
+    if is_equivalent(stated, category, other) and not hidden.has(other) and other < category {
       any leader: TermId {
-        is_leader(stated, leader) and is_equivalent(stated, leader, category)
+        is_leader(stated, hidden, leader) and is_equivalent(stated, leader, category)
       }
     }
   } by {
-    has_a_leader(stated, other)
+    has_a_leader(stated, hidden, other)
+  }
+}
+
+// No placement is lost by listing only direct parents. Either `broad` is one, or there's a category
+// between the two, which has fewer below it.
+pub proof fn is_above_a_parent(
+  stated: Definitions,
+  hidden: Set<TermId>,
+  narrow: TermId,
+  parents: [TermId],
+  broad: TermId,
+) {
+  require is_possible(stated, narrow), is_ancestor(stated, narrow, broad), not hidden.has(broad)
+  require every other: TermId {
+    if is_leader(stated, hidden, other) and is_parent(stated, hidden, narrow, other) {
+      parents.has(other)
+    }
+  }
+
+  decreases stated.terms.ids().count(other => is_ancestor(stated, other, broad))
+
+  claim any parent in parents { is_under(stated, parent, broad) }
+
+  broader_is_possible(stated, narrow, broad)
+  has_a_leader(stated, hidden, broad)
+  prove every between: TermId {
+    if is_ancestor(stated, narrow, between)
+        and is_ancestor(stated, between, broad)
+        and not hidden.has(between) {
+      any parent in parents { is_under(stated, parent, broad) }
+    }
+  } by {
+    prove stated.terms.ids().has(between)
+    is_above_a_parent(stated, hidden, narrow, parents, between)
   }
 }
 

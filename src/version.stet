@@ -6,7 +6,7 @@ import ./names { NameId, Roster, is_roster }
 import ./numbering { is_goal }
 import ./reasoner { Deductions, known_is_exact }
 import ./terms { TermId }
-import ./tree { Group, are_groups }
+import ./tree { Group, are_groups, none_hidden }
 
 pub type Version {
   pub readonly deduced: read Deductions,
@@ -15,7 +15,7 @@ pub type Version {
   leaders: Map<TermId, TermId>,
 }
   claim is_roster(@deduced.stated, @roster)
-  claim are_groups(@deduced.stated, @groups) and are_leaders(@deduced.stated, @leaders)
+  claim are_groups(@deduced.stated, none_hidden, @groups) and are_leaders(@deduced.stated, @leaders)
 
 pub spec fn is_declared(version: Version, name: NameId) -> Bool {
   version.roster.categories.has(name)
@@ -157,12 +157,12 @@ fn Version.leading_parents(self, name: NameId) -> List<NameId> {
   } by {
     parent_by_category(self, name, other)
     broader_is_possible(self, name, other)
-    spec head = @leaders[@roster.categories[other]]
-    prove tree.is_parent(@deduced.stated, leader, head)
-    prove parents.has(@roster.names[head])
-    under_by_category(self, other, @roster.names[head])
-    under_by_category(self, @roster.names[head], other)
-    prove is_equivalent(self, @roster.names[head], other)
+    spec other_leader = @leaders[@roster.categories[other]]
+    prove tree.is_parent(@deduced.stated, none_hidden, leader, other_leader)
+    prove parents.has(@roster.names[other_leader])
+    under_by_category(self, other, @roster.names[other_leader])
+    under_by_category(self, @roster.names[other_leader], other)
+    prove is_equivalent(self, @roster.names[other_leader], other)
   }
 
   prove every parent in parents {
@@ -296,7 +296,7 @@ proof fn parent_by_category(version: Version, narrow: NameId, broad: NameId) {
 
   spec categories = version.roster.categories
   claim is_parent(version, narrow, broad)
-    == tree.is_parent(version.deduced.stated, categories[narrow], categories[broad])
+    == tree.is_parent(version.deduced.stated, none_hidden, categories[narrow], categories[broad])
 
   stated = version.deduced.stated
 
