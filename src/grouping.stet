@@ -1,4 +1,4 @@
-// Gathers equivalent categories into groups, which each have one place in the hierarchy.
+// Gathers equivalent categories into the groups of the tree.
 import ./definitions { Definitions }
 import ./meaning { follows }
 import ./placement
@@ -28,20 +28,22 @@ pub fn group(deduced: Deductions) -> Grouping {
   claim are_groups(stated, none_hidden, result.groups) and are_impossible(stated, result.impossible)
   claim are_leaders(stated, result.leaders)
 
-  Gathered { places, leaders, impossible } = gather(deduced)
+  Gathered { drafts, leaders, impossible } = gather(deduced)
   var groups = Map<TermId, Group>()
-  for leader, place in places {
+  for leader, draft in drafts {
     groups[leader] = Group {
-      members: place.members,
-      parents: leaders_of(deduced.stated, leader, place.parents, leaders),
+      members: draft.members,
+      parents: leaders_of(deduced.stated, leader, draft.parents, leaders),
     }
   }
 
   Grouping { groups, leaders, impossible }
 }
 
-// In `places`, a parent may be any member of its group.
-type Gathered { places: Map<TermId, Group>, leaders: Map<TermId, TermId>, impossible: List<TermId> }
+// A group whose parents may go by any of their members, since not all the leaders are known yet.
+type Draft { members: List<TermId>, parents: List<TermId> }
+
+type Gathered { drafts: Map<TermId, Draft>, leaders: Map<TermId, TermId>, impossible: List<TermId> }
 
 spec fn stand_for_parents(stated: Definitions, category: TermId, parents: [TermId]) -> Bool {
   opaque
@@ -50,10 +52,10 @@ spec fn stand_for_parents(stated: Definitions, category: TermId, parents: [TermI
     and every parent in parents { is_parent(stated, none_hidden, category, parent) }
 }
 
-spec fn are_placed(stated: Definitions, places: Map<TermId, Group>) -> Bool {
-  every leader, place in places {
-    are_members(stated, none_hidden, leader, place.members)
-      and stand_for_parents(stated, leader, place.parents)
+spec fn are_drafts(stated: Definitions, drafts: Map<TermId, Draft>) -> Bool {
+  every leader, draft in drafts {
+    are_members(stated, none_hidden, leader, draft.members)
+      and stand_for_parents(stated, leader, draft.parents)
   }
 }
 
@@ -70,17 +72,17 @@ pub spec fn are_leaders(stated: Definitions, leaders: Map<TermId, TermId>) -> Bo
 fn gather(deduced: Deductions) -> Gathered {
   spec stated = deduced.stated
   claim every category: TermId {
-    result.places.has(category) == is_leader(stated, none_hidden, category)
+    result.drafts.has(category) == is_leader(stated, none_hidden, category)
   }
 
-  claim are_placed(stated, result.places) and are_leaders(stated, result.leaders)
+  claim are_drafts(stated, result.drafts) and are_leaders(stated, result.leaders)
   claim are_impossible(stated, result.impossible)
 
-  var places = Map<TermId, Group>(), leaders = Map<TermId, TermId>(), impossible = List<TermId>()
+  var drafts = Map<TermId, Draft>(), leaders = Map<TermId, TermId>(), impossible = List<TermId>()
   for at, category in deduced.stated.terms.ids() {
-    invariant are_placed(stated, places) and is_in_order(impossible)
+    invariant are_drafts(stated, drafts) and is_in_order(impossible)
     invariant every id: TermId {
-      places.has(id) == (Int(id) < at and is_leader(stated, none_hidden, id))
+      drafts.has(id) == (Int(id) < at and is_leader(stated, none_hidden, id))
     }
 
     invariant every id: TermId {
@@ -89,10 +91,10 @@ fn gather(deduced: Deductions) -> Gathered {
     }
 
     invariant every member, leader in leaders {
-      places.has(leader) and is_equivalent(stated, leader, member)
+      drafts.has(leader) and is_equivalent(stated, leader, member)
     }
 
-    invariant every leader, _ in places {
+    invariant every leader, _ in drafts {
       every member: TermId {
         if is_equivalent(stated, leader, member) { leaders.has(member) }
       }
@@ -114,12 +116,12 @@ fn gather(deduced: Deductions) -> Gathered {
         }
 
         lead(edit leaders, equivalents, category)
-        places[category] = Group { members: equivalents.sorted(), parents }
+        drafts[category] = Draft { members: equivalents.sorted(), parents }
       }
     }
   }
 
-  Gathered { places, leaders, impossible }
+  Gathered { drafts, leaders, impossible }
 }
 
 fn lead(edit leaders: Map<TermId, TermId>, members: [TermId], leader: TermId) {

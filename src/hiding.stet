@@ -1,6 +1,5 @@
 // Takes the hidden categories out of the groups.
 import ./definitions { Definitions }
-import ./outline
 import ./terms { TermId }
 import ./tree {
   Group, are_groups, are_members, are_parents, is_ancestor, is_equivalent, is_leader, is_parent,
@@ -227,12 +226,12 @@ fn above(stated: Definitions, groups: Map<TermId, Group>, leaders: [TermId]) -> 
       }
     }
 
-    decreases (outline.count_unshown(groups.keys(), found), waiting.size)
+    decreases (tree.count_unvisited(groups.keys(), found), waiting.size)
 
     spec found_before = found
     _ = waiting.pop()
     if found.add(next) { waiting.extend(groups[next].parents) }
-    proof outline.fewer_are_unshown(groups.keys(), found_before, found, next)
+    proof tree.fewer_are_unvisited(groups.keys(), found_before, found, next)
   }
 
   prove every leader in leaders {

@@ -3,7 +3,9 @@ import ./definitions { Definitions }
 import ./grouping { Grouping, are_impossible }
 import ./helpers { is_helper }
 import ./hiding
-import ./outline { Row, has_all_children, has_row, is_child, is_indented, is_shown, marks_repeats }
+import ./outline {
+  Row, has_all_children, has_any_row, has_row, is_child, is_indented, marks_repeats,
+}
 import ./reasoner { Deductions }
 import ./terms { TermId }
 import ./tree {
@@ -141,7 +143,7 @@ pub proof fn is_listed_once(hierarchy: Hierarchy, category: TermId) {
   if is_possible(stated, category) {
     tree.has_a_leader(stated, hidden, category)
     prove every leader: TermId {
-      if is_leader(stated, hidden, leader) { is_shown(rows, leader) }
+      if is_leader(stated, hidden, leader) { has_any_row(rows, leader) }
     } by {
       parents = hierarchy.groups[leader].parents
       if parents.is_empty() {
@@ -250,7 +252,7 @@ proof fn is_reached(
   require are_groups(stated, hidden, groups), has_all_children(groups, rows), groups.has(leader)
   decreases tree.count_above(stated, groups.keys(), leader)
 
-  claim is_shown(rows, leader)
+  claim has_any_row(rows, leader)
 
   parents = groups[leader].parents
   if parents.is_empty() {

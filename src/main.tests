@@ -227,7 +227,7 @@ test "--no-helpers lists a child once under a parent, and at the top only if it 
   expect_classification("--no-helpers", catalog, answer)
 }
 
-test "a place that a helper shares goes by its first other name, only with --no-helpers"
+test "a group that a helper shares goes by its first other name, only with --no-helpers"
     with scenarios {
   catalog = """
     category Item

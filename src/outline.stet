@@ -3,7 +3,7 @@ import ./multimap { Multimap }
 import ./terms { TermId }
 import ./tree { Group }
 
-// A group appears under each of its parents, but what's below it is shown only the first time.
+// A group appears under each of its parents, but what's below it is listed only the first time.
 // Otherwise the tree could double in length at every level.
 pub data Row { leader: TermId, parent: TermId?, depth: Size, is_repeat: Bool }
 
@@ -37,7 +37,7 @@ pub spec fn has_row(rows: [Row], leader: TermId, parent: TermId?) -> Bool {
   any row in rows { row.leader == leader and row.parent == parent }
 }
 
-pub spec fn is_shown(rows: [Row], leader: TermId) -> Bool {
+pub spec fn has_any_row(rows: [Row], leader: TermId) -> Bool {
   any row in rows { row.leader == leader }
 }
 
@@ -62,7 +62,7 @@ pub spec fn has_all_children(groups: Map<TermId, Group>, rows: [Row]) -> Bool {
 }
 
 pub spec fn is_open(rows: [Row], parent: TermId?) -> Bool {
-  if parent is some(leader) { is_shown(rows, leader) } else { true }
+  if parent is some(leader) { has_any_row(rows, leader) } else { true }
 }
 
 pub fn rows(groups: Map<TermId, Group>) -> List<Row> {
@@ -70,7 +70,7 @@ pub fn rows(groups: Map<TermId, Group>) -> List<Row> {
   claim every row in result { is_child(groups, row.leader, row.parent) }
 
   children = children_by_parent(groups)
-  var done = List<Row>(), shown = Set<TermId>(), waiting = List<Branch>()
+  var done = List<Row>(), visited = Set<TermId>(), waiting = List<Branch>()
   add_branches(edit waiting, children.get(none), none, 0)
   while waiting.last() is some(branch) {
     // The rows so far are right, and each child of one is either done or waiting.
@@ -79,7 +79,7 @@ pub fn rows(groups: Map<TermId, Group>) -> List<Row> {
     // Each row is under one of its own parents.
     invariant every row in done { is_child(groups, row.leader, row.parent) }
     invariant every each in waiting { is_child(groups, each.leader, each.parent) }
-    invariant every leader: TermId { shown.has(leader) == is_shown(done, leader) }
+    invariant every leader: TermId { visited.has(leader) == has_any_row(done, leader) }
     invariant every leader: TermId {
       every parent: TermId? {
         if is_child(groups, leader, parent) and is_open(done, parent) {
@@ -88,12 +88,12 @@ pub fn rows(groups: Map<TermId, Group>) -> List<Row> {
       }
     }
 
-    decreases (count_unshown(groups.keys(), shown), waiting.size)
+    decreases (tree.count_unvisited(groups.keys(), visited), waiting.size)
 
     Branch { leader, parent, depth } = branch
-    spec shown_before = shown
-    row = Row { leader, parent, depth, is_repeat: not shown.add(leader) }
-    proof fewer_are_unshown(groups.keys(), shown_before, shown, leader)
+    spec visited_before = visited
+    row = Row { leader, parent, depth, is_repeat: not visited.add(leader) }
+    proof tree.fewer_are_unvisited(groups.keys(), visited_before, visited, leader)
 
     // The new row is indented and marked rightly, and the waiting ones can still follow it.
     proof row_keeps_indentation(done, waiting, row)
@@ -191,27 +191,7 @@ proof fn row_keeps_indentation(done: [Row], waiting: [Branch], row: Row) {
 }
 
 proof fn row_marks_repeat(done: [Row], row: Row) {
-  require marks_repeats(done), row.is_repeat == is_shown(done, row.leader)
+  require marks_repeats(done), row.is_repeat == has_any_row(done, row.leader)
 
   claim marks_repeats(done + [row])
-}
-
-pub spec fn count_unshown(leaders: [TermId], shown: Set<TermId>) -> Int {
-  leaders.count(leader => not shown.has(leader))
-}
-
-pub proof fn fewer_are_unshown(
-  leaders: [TermId],
-  before: Set<TermId>,
-  after: Set<TermId>,
-  added: TermId,
-) {
-  require every leader: TermId { after.has(leader) == (before.has(leader) or leader == added) }
-
-  claim count_unshown(leaders, after) + Int(leaders.has(added) and not before.has(added))
-    <= count_unshown(leaders, before)
-
-  if not leaders.is_empty() {
-    fewer_are_unshown(leaders[..leaders.size - 1], before, after, added)
-  }
 }

@@ -1,7 +1,7 @@
 // What the tree of categories has to be, in terms of what follows from the definitions.
 //
-// Equivalent categories form a group, which has one place in the tree. `hidden` has the categories
-// that are left out of it, as helpers are by --no-helpers.
+// Equivalent categories form one group. `hidden` has the categories that are left out of the tree,
+// as helpers are by --no-helpers.
 import ./definitions { Definitions }
 import ./meaning { follows }
 import ./terms { TermId, is_in_order }
@@ -177,4 +177,25 @@ pub proof fn is_above_a_parent(
 
 pub spec fn count_above(stated: Definitions, categories: [TermId], category: TermId) -> Int {
   categories.count(other => is_ancestor(stated, category, other))
+}
+
+// A walk over the groups ends because it visits each only once.
+pub spec fn count_unvisited(leaders: [TermId], visited: Set<TermId>) -> Int {
+  leaders.count(leader => not visited.has(leader))
+}
+
+pub proof fn fewer_are_unvisited(
+  leaders: [TermId],
+  before: Set<TermId>,
+  after: Set<TermId>,
+  added: TermId,
+) {
+  require every leader: TermId { after.has(leader) == (before.has(leader) or leader == added) }
+
+  claim count_unvisited(leaders, after) + Int(leaders.has(added) and not before.has(added))
+    <= count_unvisited(leaders, before)
+
+  if not leaders.is_empty() {
+    fewer_are_unvisited(leaders[..leaders.size - 1], before, after, added)
+  }
 }
