@@ -3,7 +3,7 @@ import ./comparison { Comparison, Move, Shift }
 import ./definitions { LineNumber }
 import ./edits { Edits }
 import ./inference { Fact }
-import ./names { NameId }
+import ./name_ids { NameId }
 import ./numbering { is_goal }
 import ./report
 

@@ -1,5 +1,5 @@
 // All that `compare` says, before it's worded.
-import ./names { NameId, Names, are_matched }
+import ./name_ids { NameId, Names, are_matched }
 import ./reasoner { Deductions }
 import ./version {
   Version, is_declared, is_equivalent, is_group, is_impossible, is_parent, is_possible, is_under,
@@ -110,7 +110,7 @@ pub fn Comparison.new(before: Deductions, after: Deductions) -> Comparison {
   claim are_matched(before.stated, result.older.roster, after.stated, result.newer.roster)
   claim terminates
 
-  matching = names.match_up(before.stated, after.stated)
+  matching = name_ids.match_up(before.stated, after.stated)
   older = Version.new(before, matching.older)
   newer = Version.new(after, matching.newer)
   changes = changes_between(older, newer)

@@ -1,7 +1,7 @@
 // Proves that a comparison hides no change and makes none up, though it leaves out some parents.
 // This is how a reader would use it, who has only the old version and the list of changes.
 import ./comparison { Changes, Comparison, Move, are_only_in, has_same_group, is_gained, is_lost }
-import ./names { NameId }
+import ./name_ids { NameId }
 import ./version {
   Version, is_ancestor, is_declared, is_equivalent, is_group, is_impossible, is_parent, is_possible,
   is_under,

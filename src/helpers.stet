@@ -1,6 +1,6 @@
 // Finds the helpers, which are categories that editors declare only to reuse in other definitions.
 import ./definitions { Definitions }
-import ./names { key_of }
+import ./name_ids { key_of }
 import ./terms { TermId }
 import ./tokens
 

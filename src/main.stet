@@ -10,7 +10,7 @@ import ./edits
 import ./explanation { Explainer }
 import ./faithfulness { are_alike, is_empty_if_alike }
 import ./meaning { follows }
-import ./names { NameId }
+import ./name_ids { NameId }
 import ./parser
 import ./reasoner
 import ./report

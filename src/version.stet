@@ -2,7 +2,7 @@
 import ./grouping { Grouping, are_leaders }
 import ./inference { Fact }
 import ./meaning { follows }
-import ./names { NameId, Roster, is_roster }
+import ./name_ids { NameId, Roster, is_roster }
 import ./numbering { is_goal }
 import ./reasoner { Deductions, known_is_exact }
 import ./terms { TermId }
