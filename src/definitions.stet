@@ -1,6 +1,6 @@
 // What the editors stated. Each statement is kept with the number of its line.
+import ./names { name_key, written }
 import ./terms { RelationId, Term, TermId, Terms }
-import ./tokens
 
 pub type LineNumber = Int
 
@@ -28,20 +28,25 @@ pub data Definitions {
 
 pub fn Definitions.is_category(self, id: TermId) -> Bool { @terms.get(id) is some(:category(_)) }
 
+// The key of the category's name, or none if the term isn't a category.
+pub spec fn key_of(stated: Definitions, category: TermId) -> Text? {
+  if stated.terms.get(category) is some(:category(spelling)) { name_key(spelling) } else { none }
+}
+
 // Returns the categories in the order that they were declared.
 pub fn Definitions.categories(self) -> List<TermId> { @terms.ids().filter(id => @is_category(id)) }
 
 pub fn Definitions.find_category(self, name: Str) -> TermId? {
   claim terminates
 
-  key = tokens.name_key(name)
+  key = name_key(name)
   @categories().first_where(id => {
-    @terms.get(id) is some(:category(declared)) and tokens.name_key(declared) == key
+    @terms.get(id) is some(:category(declared)) and name_key(declared) == key
   })
 }
 
 pub fn Definitions.relation_text(self, relation: RelationId) -> Text {
-  tokens.written(@relation_names[Int(relation)])
+  written(@relation_names[Int(relation)])
 }
 
 // Returns the term as it would be written in a file.
@@ -51,7 +56,7 @@ pub fn Definitions.text(self, id: TermId) -> Text {
   match @term(id) {
     :anything => "anything"
     :nothing => "nothing"
-    :category(name) => tokens.written(name)
+    :category(name) => written(name)
     :both(_, _) => @joined_parts(id).map(part => @part_text(part)).join(" and ")
     :related(relation, kind) => @related_text(relation, kind)
   }

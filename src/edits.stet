@@ -2,6 +2,7 @@
 import ./definitions { Definitions, LineNumber }
 import ./inference { Fact }
 import ./meaning { World, is_true, keeps_line }
+import ./names { name_key }
 import ./numbering { is_goal }
 import ./reasoner { Deductions }
 import ./tokens { Token }
@@ -62,9 +63,8 @@ pub fn behind(deduced: Deductions, goal: Fact, edited: Set<LineNumber>) -> List<
 
 // Returns the line's words and marks, which are the same however they were written.
 fn wording(line: Str) -> List<Token> {
-  tokens.before_mistake(line).map(token => {
-    if token is :name(name) { Token.name(tokens.name_key(name)) } else { token }
-  })
+  found = tokens.split(line) catch _ { panic("only files without mistakes are compared") }
+  found.map(each => if each.token is :name(name) { Token.name(name_key(name)) } else { each.token })
 }
 
 fn only_in(own: [List<Token>], other: [List<Token>]) -> Set<LineNumber> {

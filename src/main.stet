@@ -11,11 +11,11 @@ import ./explanation { Explainer }
 import ./faithfulness { are_alike, is_empty_if_alike }
 import ./meaning { follows }
 import ./name_ids { NameId }
+import ./names
 import ./parser
 import ./reasoner
 import ./report
 import ./terms { TermId }
-import ./tokens
 import ./version { is_impossible }
 
 // Deduces which categories of listing fall under which others, from their definitions.
@@ -144,14 +144,11 @@ fn load(file: cli.FileOrDash, edit messages: List<Text>) -> Loaded? {
   }
 }
 
-// No name has a quote in it, so one that's passed with the quotes that it's printed in is found
-// too.
-fn find(stated: Definitions, name: Str) -> TermId {
+fn find(stated: Definitions, argument: Str) -> TermId {
   claim if succeeds { stated.is_category(result) }
 
-  shown = if tokens.is_equals_sign(name) { tokens.written(name) } else { name }
-  stated.find_category(name.trim_chars("\""))
-    else fail stop(bad_input, "the category {shown} isn't declared")
+  stated.find_category(names.from_argument(argument))
+    else fail stop(bad_input, "the category {names.echoed(argument)} isn't declared")
 }
 
 fn read(file: cli.FileOrDash) -> Text {

@@ -1,7 +1,7 @@
-// Matches the categories of two versions of a catalog by their names.
-import ./definitions { Definitions }
+// Matches the categories of two versions of a catalog, by giving each name one id in both.
+import ./definitions { Definitions, key_of }
+import ./names { name_key, written }
 import ./terms { TermId }
-import ./tokens
 
 // A category of either version. The ids are in the order that the names are printed in.
 pub type NameId = distinct u32
@@ -37,15 +37,7 @@ pub spec fn are_matched(
   }
 }
 
-pub spec fn key_of(stated: Definitions, category: TermId) -> Text? {
-  if stated.terms.get(category) is some(:category(spelling)) {
-    tokens.name_key(spelling)
-  } else {
-    none
-  }
-}
-
-// `ids` is kept by `tokens.name_key`, and `spellings` has each name as it was first added.
+// `ids` is kept by `name_key`, and `spellings` has each name as it was first added.
 pub type Names { ids: Map<Text, NameId> = Map(), spellings: List<Text> = [] }
   claim every _, name in @ids { Int(name) < @spellings.size }
   // No two keys share an id.
@@ -67,7 +59,7 @@ pub fn match_up(older: Definitions, newer: Definitions) -> Matching {
   Matching { names, older: in_older, newer: in_newer }
 }
 
-pub fn Names.text(self, name: NameId) -> Text { tokens.written(@spellings[Int(name)]) }
+pub fn Names.text(self, name: NameId) -> Text { written(@spellings[Int(name)]) }
 
 fn Names.enroll(edit self, stated: Definitions) -> Roster {
   claim is_roster(stated, result)
@@ -101,10 +93,10 @@ fn Names.enroll(edit self, stated: Definitions) -> Roster {
 
 // Returns the name's id, and gives it one if it's new.
 fn Names.add(edit self, spelling: Str) -> NameId {
-  claim @ids.get(tokens.name_key(spelling)) == result
+  claim @ids.get(name_key(spelling)) == result
   claim every key, name in old @ids { @ids.get(key) == name }
 
-  key = tokens.name_key(spelling)
+  key = name_key(spelling)
   if @ids.get(key) is some(known) { return known }
   name = NameId(u32(@spellings.size))
   @spellings.push(spelling)

@@ -1,5 +1,6 @@
 // Reads a definitions file, which has a statement on each line. README.md describes them.
 import ./definitions { Chain, Definitions, Exclusion, Implication, Inclusion, LineNumber }
+import ./names { name_key, written }
 import ./terms { RelationId, TermId }
 import ./tokens { Located, Mistake, Token }
 
@@ -16,7 +17,7 @@ type Line { number: LineNumber, rest: [Located], end_column: Int }
 
 type Declared<Id> { id: Id, line: LineNumber }
 
-// The names are kept by their `tokens.name_key`.
+// The names are kept by their `name_key`.
 type Parser {
   stated: Definitions = Definitions {},
   categories: Map<Text, Declared<TermId>> = Map(),
@@ -43,7 +44,7 @@ pub fn parse(text: Str) -> Definitions {
 
 fn Parser.declare(edit self, found: [Token], line: LineNumber) {
   [:keyword(keyword), :name(name), ..] = found else return
-  key = tokens.name_key(name)
+  key = name_key(name)
   if keyword == :category and not @categories.has(key) {
     @categories[key] = Declared { id: @stated.terms.add(:category(name)), line }
   } else if keyword == :relation and not @relations.has(key) {
@@ -196,18 +197,18 @@ fn Line.refuse_and(self) {
   }
 }
 
-fn Line.read_name<Id: Plain>(edit self, names: Map<Text, Declared<Id>>, sort: Str) -> Declared<Id> {
+fn Line.read_name<Id: Plain>(edit self, known: Map<Text, Declared<Id>>, sort: Str) -> Declared<Id> {
   some(:name(name)) = @rest.first()?.token else fail @expected("a {sort}")
-  declared = names.get(tokens.name_key(name))
-    else fail @mistake("the {sort} {tokens.written(name)} isn't declared")
+  declared =
+    known.get(name_key(name)) else fail @mistake("the {sort} {written(name)} isn't declared")
   @rest = @rest[1..]
   declared
 }
 
 // Reads the name that this line declares.
-fn Line.read_new_name<Id: Plain>(edit self, names: Map<Text, Declared<Id>>, sort: Str) -> Id {
+fn Line.read_new_name<Id: Plain>(edit self, known: Map<Text, Declared<Id>>, sort: Str) -> Id {
   column = @column()
-  declared = @read_name(names, sort)
+  declared = @read_name(known, sort)
   if declared.line != @number {
     fail Mistake { column, message: "this {sort} is already declared on line {declared.line}" }
   }
@@ -221,5 +222,15 @@ fn Line.mistake(self, message: Str) -> Mistake { Mistake { column: @column(), me
 
 fn Line.expected(self, description: Str) -> Mistake {
   next = @rest.first() else return @mistake("expected {description}")
-  @mistake("expected {description}, but found {next.token.text()}")
+  @mistake("expected {description}, but found {token_text(next.token)}")
+}
+
+fn token_text(token: Token) -> Text {
+  match token {
+    :keyword(keyword) => "the keyword \"{keyword.text}\""
+    :name(name) => written(name)
+    :open => `"("`
+    :close => `")"`
+    :comma => "a comma"
+  }
 }

@@ -61,11 +61,11 @@ test "files that each begin with a byte order mark can be joined" {
 fn reading_of(line: Str) -> Text {
   text = declared + line
   stated = parse(text) catch refused {
-    return tokens.name_key(refused.mistakes[0].mistake.message.replace("\"", ""))
+    return name_key(refused.mistakes[0].mistake.message.replace("\"", ""))
   }
 
   names = stated.categories().map(category => stated.text(category)) + stated.relation_names
-  tokens.name_key((names + inclusions_in(text)).join("\n").replace("\"", ""))
+  name_key((names + inclusions_in(text)).join("\n").replace("\"", ""))
 }
 
 test "a line is read as it looks, wherever an invisible character is put in it" {
@@ -211,6 +211,6 @@ test "a description can nest 1,000 levels deep, and no deeper" {
 }
 
 test "any line is either read or reported" (found: List<Token>) {
-  words = found.map(token => if token is :keyword(word) { word.text } else { token.text() })
+  words = found.map(token => if token is :keyword(word) { word.text } else { token_text(token) })
   _ = mistakes_in(declared + words.join(" "))
 }

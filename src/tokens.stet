@@ -19,28 +19,13 @@ pub table Keyword | text: Str {
 
 pub type Token = keyword(Keyword) | name(Text) | open | close | comma
 
-pub fn Token.text(self) -> Text {
-  match self {
-    :keyword(keyword) => "the keyword \"{keyword.text}\""
-    :name(name) => written(name)
-    :open => `"("`
-    :close => `")"`
-    :comma => "a comma"
-  }
-}
-
 // A mistake in one line. The column counts characters from 1.
 pub data Mistake { column: Int, message: Text }
 
 pub data Located { token: Token, column: Int }
 
-// Names with the same key are the same name. Width, case and invisible characters don't count.
-// Japanese keyboards type either 〜 (U+301C) or ～ (U+FF5E), and NFKC turns only the second into ~.
-pub fn name_key(name: Str) -> Text {
-  unicode.name_key(unicode.nfkc(visible(name).replace("\u{301c}", "~")))
-}
-
-fn visible(text: Str) -> Text {
+// Returns the text without its invisible characters.
+pub fn visible(text: Str) -> Text {
   var shown = ""
   for c in text.chars {
     if not unicode.is_default_ignorable(c) { shown.push_char(c) }
@@ -54,18 +39,10 @@ fn is_blank(c: Char) -> Bool {
   c.is_space() or (unicode.is_default_ignorable(c) and not c.is_unsafe_to_print())
 }
 
-// Whether the name could be taken for the mark that's printed between equivalent categories.
-pub fn is_equals_sign(name: Str) -> Bool {
-  // A key is too slow to make for each printed name, so first look for what NFKC turns into =.
-  name.chars.any(c => c is '=' | '＝' | '﹦' | '⁼' | '₌') and name_key(name) == "="
-}
-
-// Returns the name as it's printed, which is in quotes unless it's a plain word. A file may have it
-// that way too.
-pub fn written(name: Str) -> Text {
-  is_word = name.chars.all(is_in_word) and name.chars.first() is some(c) and starts_word(c)
-  is_plain = is_word and keyword_for(name) is none and not is_equals_sign(name)
-  if is_plain { name } else { "\"{name}\"" }
+// Whether the text is read as a name even without quotes.
+pub fn is_bare_name(text: Str) -> Bool {
+  is_word = text.chars.all(is_in_word) and text.chars.first() is some(c) and starts_word(c)
+  is_word and keyword_for(text) is none
 }
 
 fn keyword_for(word: Str) -> Keyword? {
