@@ -1,8 +1,10 @@
-// Finds the exclusive lines on which a kind may clash with others. A broad kind such as Bundle may
-// be on thousands of lines, which would be too many to try for each category below it.
+// Finds clashes, where a subject falls under two kinds on one exclusive line. A broad kind such as
+// Bundle may be on thousands of lines, which would be too many to try for each category below it.
 import ./definitions { Definitions, Exclusion, LineNumber }
+import ./facts { Facts, are_ready, covers, is_ready }
+import ./inference { Step }
 import ./multimap { Multimap }
-import ./terms { TermId }
+import ./terms { TermId, shorter }
 
 // A kind is busy if it's on more than `few` lines. `by_pair` has the first line that two busy kinds
 // share.
@@ -10,11 +12,13 @@ pub type ExclusiveLines {
   pub readonly stated: read Definitions,
   few: Int,
   by_kind: Multimap<TermId, LineNumber>,
+  by_line: Multimap<LineNumber, TermId>,
   by_pair: Map<(TermId, TermId), LineNumber>,
 }
   claim every each: Exclusion {
     @by_kind.get(each.kind).has(each.line) == @stated.exclusions.has(each)
   }
+  claim every each in @stated.exclusions { @by_line.get(each.line).has(each.kind) }
   claim every pair, line in @by_pair { share(@stated, line, pair.0, pair.1) }
   claim every line: LineNumber {
     every kind: TermId {
@@ -29,7 +33,7 @@ pub type ExclusiveLines {
   }
 
 // Whether the line says that these two exclude each other.
-pub fn share(stated: Definitions, line: LineNumber, kind: TermId, other: TermId) -> Bool {
+fn share(stated: Definitions, line: LineNumber, kind: TermId, other: TermId) -> Bool {
   kind != other
     and stated.exclusions.has(Exclusion { line, kind })
     and stated.exclusions.has(Exclusion { line, kind: other })
@@ -41,8 +45,9 @@ pub fn ExclusiveLines.new(stated: Definitions) -> ExclusiveLines {
   // With this limit, there can't be more pairs of busy kinds than there are exclusions.
   few = stated.exclusions.size.isqrt()
   by_kind = Multimap.of(stated.exclusions.keys().map(each => (each.kind, each.line)))
+  by_line = Multimap.of(stated.exclusions.keys().map(each => (each.line, each.kind)))
   busy = stated.exclusions.keys().filter(each => by_kind.get(each.kind).size > few)
-  ExclusiveLines { stated, few, by_kind, by_pair: first_shared_lines(stated, busy) }
+  ExclusiveLines { stated, few, by_kind, by_line, by_pair: first_shared_lines(stated, busy) }
 }
 
 fn first_shared_lines(stated: Definitions, busy: [Exclusion]) -> Map<(TermId, TermId), LineNumber> {
@@ -83,9 +88,82 @@ fn add_pairs(edit lines: Map<(TermId, TermId), LineNumber>, each: Exclusion, oth
   }
 }
 
+// Returns the steps that make the subject impossible by one line that has the kind, if any does.
+pub fn ExclusiveLines.clashes(self, known: Facts, subject: TermId, kind: TermId) -> List<Step> {
+  proved require known.has(:under(subject, kind))
+
+  claim are_ready(@stated, known, result)
+  claim every step: Step {
+    if step is :excluded(..)
+        and step.premises().has(:under(subject, kind))
+        and is_ready(@stated, known, step) {
+      covers(result, step)
+    }
+  }
+
+  lines = @to_try(kind, known.kinds_of(subject))
+  for at, line in lines {
+    invariant every done in lines[..at] {
+      every other: TermId {
+        not (known.has(:under(subject, other)) and share(@stated, done, kind, other))
+      }
+    }
+
+    steps = @clashes_by_line(known, subject, kind, line)
+    if not steps.is_empty() { return steps }
+  }
+
+  // The lines that were tried stand for all the others, so there's no clash on any.
+  prove every other: TermId {
+    every line: LineNumber {
+      not (known.has(:under(subject, other)) and share(@stated, line, kind, other))
+    }
+  }
+
+  []
+}
+
+fn ExclusiveLines.clashes_by_line(
+  self,
+  known: Facts,
+  subject: TermId,
+  kind: TermId,
+  line: LineNumber,
+) -> List<Step> {
+  proved require known.has(:under(subject, kind)), @stated.exclusions.has(Exclusion { line, kind })
+
+  claim are_ready(@stated, known, result)
+  claim every step in result { step.conclusion() == :impossible(subject) }
+  claim every first: TermId {
+    every second: TermId {
+      if (kind == first or kind == second)
+          and is_ready(@stated, known, :excluded(subject, first, second, line)) {
+        result.has(:excluded(subject, first, second, line))
+      }
+    }
+  }
+
+  candidates = shorter(@by_line.get(line), known.kinds_of(subject))
+
+  // This only makes the proof quicker.
+  prove every first: TermId {
+    every second: TermId {
+      if is_ready(@stated, known, :excluded(subject, first, second, line)) {
+        candidates.has(first) and candidates.has(second)
+      }
+    }
+  }
+
+  candidates.filter_map(other => {
+    is_excluded = other != kind and @stated.exclusions.has(Exclusion { line, kind: other })
+    if not (is_excluded and known.has(:under(subject, other))) { return none }
+    Step.excluded(subject, min(kind, other), max(kind, other), line)
+  })
+}
+
 // Returns lines that have the kind, in order. They include one for each of the others that it
 // excludes.
-pub fn ExclusiveLines.to_try(self, kind: TermId, others: [TermId]) -> List<LineNumber> {
+fn ExclusiveLines.to_try(self, kind: TermId, others: [TermId]) -> List<LineNumber> {
   claim every line in result { @stated.exclusions.has(Exclusion { line, kind }) }
   claim every other in others {
     every line: LineNumber {

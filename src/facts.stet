@@ -129,6 +129,18 @@ pub spec fn is_ready(stated: Definitions, known: Facts, step: Step) -> Bool {
   is_allowed(stated, step) and every premise in step.premises() { known.has(premise) }
 }
 
+// Whether they could all be taken now, and none takes up a new subject.
+pub spec fn are_ready(stated: Definitions, known: Facts, steps: [Step]) -> Bool {
+  every step in steps { is_ready(stated, known, step) and step is not :itself(_) }
+}
+
+// Whether the steps include this one. One clash is enough to make its subject impossible, so it
+// stands for any other.
+pub spec fn covers(steps: [Step], step: Step) -> Bool {
+  steps.has(step)
+    or (step is :excluded(..) and any found in steps { found.conclusion() == step.conclusion() })
+}
+
 // Whether nothing new follows. A subject is only taken up if it's needed, so `itself` doesn't
 // count.
 pub spec fn is_closed(stated: Definitions, known: Facts) -> Bool {

@@ -1,11 +1,11 @@
 // Finds the steps that a new fact makes possible, without searching all of the definitions.
 import ./conditions { is_condition }
-import ./definitions { Chain, Definitions, Exclusion, Implication, Inclusion, LineNumber }
+import ./definitions { Chain, Definitions, Implication, Inclusion }
 import ./exclusive_lines { ExclusiveLines }
-import ./facts { Facts, Neighbor, is_ready }
+import ./facts { Facts, Neighbor, are_ready, covers, is_ready }
 import ./inference { Fact, Step, is_allowed }
 import ./multimap { Multimap }
-import ./terms { RelationId, Term, TermId, Terms }
+import ./terms { RelationId, Term, TermId, Terms, shorter }
 
 pub type Matcher {
   pub readonly stated: read Definitions,
@@ -15,7 +15,6 @@ pub type Matcher {
   lefts: Multimap<TermId, TermId>,
   relations: Multimap<TermId, RelationId>,  // From the condition "r some A", r is under the key A.
   exclusive_lines: ExclusiveLines,
-  exclusive_kinds: Multimap<LineNumber, TermId>,
   broader_relations: Multimap<RelationId, RelationId>,
   chains_by_first: Multimap<RelationId, Chain>,
   chains_by_second: Multimap<RelationId, Chain>,
@@ -36,7 +35,6 @@ pub type Matcher {
     }
   }
   claim identical(@exclusive_lines.stated, @stated)
-  claim every each in @stated.exclusions { @exclusive_kinds.get(each.line).has(each.kind) }
   claim every rule: Implication {
     @broader_relations.get(rule.narrow).has(rule.broad) == @stated.implications.has(rule)
   }
@@ -67,7 +65,6 @@ pub fn Matcher.new(stated: Definitions) -> Matcher {
     lefts: Multimap.of(pairs.map(((left, right)) => (right, left))),
     relations: Multimap.of(parts),
     exclusive_lines: ExclusiveLines.new(stated),
-    exclusive_kinds: Multimap.of(stated.exclusions.keys().map(each => (each.line, each.kind))),
     broader_relations: Multimap.of(
       stated.implications.keys().map(rule => (rule.narrow, rule.broad))
     ),
@@ -108,17 +105,6 @@ pub spec fn are_all_from(stated: Definitions, known: Facts, fact: Fact, steps: [
   }
 }
 
-// One clash is enough to make its subject impossible, so it stands for any other.
-pub spec fn covers(steps: [Step], step: Step) -> Bool {
-  steps.has(step)
-    or (step is :excluded(..) and any found in steps { found.conclusion() == step.conclusion() })
-}
-
-// No step that's found here takes up a new subject.
-pub spec fn are_ready(stated: Definitions, known: Facts, steps: [Step]) -> Bool {
-  every step in steps { is_ready(stated, known, step) and step is not :itself(_) }
-}
-
 pub fn Matcher.steps_from(self, known: Facts, fact: Fact) -> List<Step> {
   proved require known.has(fact)
 
@@ -142,7 +128,7 @@ fn Matcher.steps_from_kind(self, known: Facts, subject: TermId, kind: TermId) ->
     + @joins_as_left(known, subject, kind)
     + @joins_as_right(known, subject, kind)
     + @folds_of_kind(known, subject, kind)
-    + @clashes(known, subject, kind)
+    + @exclusive_lines.clashes(known, subject, kind)
 
   prove every step: Step {
     if is_ready(@stated, known, step) and step.premises().has(:under(subject, kind)) {
@@ -312,16 +298,6 @@ fn Matcher.condition(self, term: Term) -> TermId? {
   if @conditions.has(id) { id } else { none }
 }
 
-// What's in both lists can be found by searching either. A broad kind such as Bundle may be part of
-// thousands of definitions, which would be too many to try for each category below it.
-fn shorter(a: [TermId], b: [TermId]) -> [TermId] {
-  claim every id in a {
-    if b.has(id) { result.has(id) }
-  }
-
-  if a.size <= b.size { a } else { b }
-}
-
 fn Matcher.folds_of_kind(self, known: Facts, target: TermId, kind: TermId) -> List<Step> {
   proved require known.has(:under(target, kind))
 
@@ -383,79 +359,6 @@ fn Matcher.fold(
   }
 
   :folded(subject, relation, target, kind, try @condition(:related(relation, kind)))
-}
-
-fn Matcher.clashes(self, known: Facts, subject: TermId, kind: TermId) -> List<Step> {
-  proved require known.has(:under(subject, kind))
-
-  claim are_ready(@stated, known, result)
-  claim every step: Step {
-    if step is :excluded(..)
-        and step.premises().has(:under(subject, kind))
-        and is_ready(@stated, known, step) {
-      covers(result, step)
-    }
-  }
-
-  lines = @exclusive_lines.to_try(kind, known.kinds_of(subject))
-  for at, line in lines {
-    invariant every done in lines[..at] {
-      every other: TermId {
-        not (known.has(:under(subject, other))
-          and exclusive_lines.share(@stated, done, kind, other))
-      }
-    }
-
-    steps = @clashes_by_line(known, subject, kind, line)
-    if not steps.is_empty() { return steps }
-  }
-
-  // The lines that were tried stand for all the others, so there's no clash on any.
-  prove every other: TermId {
-    every line: LineNumber {
-      not (known.has(:under(subject, other)) and exclusive_lines.share(@stated, line, kind, other))
-    }
-  }
-
-  []
-}
-
-fn Matcher.clashes_by_line(
-  self,
-  known: Facts,
-  subject: TermId,
-  kind: TermId,
-  line: LineNumber,
-) -> List<Step> {
-  proved require known.has(:under(subject, kind)), @stated.exclusions.has(Exclusion { line, kind })
-
-  claim are_ready(@stated, known, result)
-  claim every step in result { step.conclusion() == :impossible(subject) }
-  claim every first: TermId {
-    every second: TermId {
-      if (kind == first or kind == second)
-          and is_ready(@stated, known, :excluded(subject, first, second, line)) {
-        result.has(:excluded(subject, first, second, line))
-      }
-    }
-  }
-
-  candidates = shorter(@exclusive_kinds.get(line), known.kinds_of(subject))
-
-  // This only makes the proof quicker.
-  prove every first: TermId {
-    every second: TermId {
-      if is_ready(@stated, known, :excluded(subject, first, second, line)) {
-        candidates.has(first) and candidates.has(second)
-      }
-    }
-  }
-
-  candidates.filter_map(other => {
-    is_excluded = other != kind and @stated.exclusions.has(Exclusion { line, kind: other })
-    if not (is_excluded and known.has(:under(subject, other))) { return none }
-    Step.excluded(subject, min(kind, other), max(kind, other), line)
-  })
 }
 
 fn Matcher.chains_as_first(

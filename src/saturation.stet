@@ -1,9 +1,9 @@
 // Applies the rules to the definitions until nothing new follows.
 import ./bounds { are_within, facts_are_few, is_within, most_facts, step_stays_within, terms_in }
 import ./definitions { Definitions }
-import ./facts { Facts, has_subjects, is_closed, is_ready }
+import ./facts { Facts, covers, has_subjects, is_closed, is_ready }
 import ./inference { Fact, Step, derivation_grows, is_allowed, is_concluded, is_derivation }
-import ./matcher { Matcher, covers }
+import ./matcher { Matcher }
 import ./terms { TermId }
 
 pub fn saturate(stated: Definitions) -> Facts {

@@ -33,6 +33,16 @@ pub spec fn is_in_order(ids: [TermId]) -> Bool {
   }
 }
 
+// What's in both lists can be found by searching either. A broad kind such as Bundle may be part of
+// thousands of definitions, which would be too many to try for each category below it.
+pub fn shorter(a: [TermId], b: [TermId]) -> [TermId] {
+  claim every id in a {
+    if b.has(id) { result.has(id) }
+  }
+
+  if a.size <= b.size { a } else { b }
+}
+
 pub fn Terms.new() -> Terms { Terms {} }
 
 pub fn Terms.count(self) -> Size { @list.size }
