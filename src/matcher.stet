@@ -1,19 +1,16 @@
 // Finds the steps that a new fact makes possible, without searching all of the definitions.
-import ./conditions { is_condition }
+import ./conditions { Conditions }
 import ./definitions { Chain, Definitions, Implication, Inclusion }
 import ./exclusive_lines { ExclusiveLines }
 import ./facts { Facts, Neighbor, are_ready, covers, is_ready }
 import ./inference { Fact, Step, is_allowed }
 import ./multimap { Multimap }
-import ./terms { RelationId, Term, TermId, Terms, shorter }
+import ./terms { RelationId, TermId, shorter }
 
 pub type Matcher {
   pub readonly stated: read Definitions,
   broader: Multimap<TermId, TermId>,
-  conditions: Set<TermId>,
-  rights: Multimap<TermId, TermId>,  // From the condition "A and B", B is under the key A.
-  lefts: Multimap<TermId, TermId>,
-  relations: Multimap<TermId, RelationId>,  // From the condition "r some A", r is under the key A.
+  conditions: Conditions,
   exclusive_lines: ExclusiveLines,
   broader_relations: Multimap<RelationId, RelationId>,
   chains_by_first: Multimap<RelationId, Chain>,
@@ -23,18 +20,7 @@ pub type Matcher {
   claim every rule: Inclusion {
     @broader.get(rule.narrow).has(rule.broad) == @stated.inclusions.has(rule)
   }
-  claim every id: TermId { @conditions.has(id) == is_condition(@stated, id) }
-  claim every id: TermId {
-    if @stated.terms.get(id) is some(:both(left, right)) and is_condition(@stated, id) {
-      @rights.get(left).has(right) and @lefts.get(right).has(left)
-    }
-  }
-  claim every id: TermId {
-    if @stated.terms.get(id) is some(:related(relation, kind)) and is_condition(@stated, id) {
-      @relations.get(kind).has(relation)
-    }
-  }
-  claim identical(@exclusive_lines.stated, @stated)
+  claim identical(@conditions.stated, @stated) and identical(@exclusive_lines.stated, @stated)
   claim every rule: Implication {
     @broader_relations.get(rule.narrow).has(rule.broad) == @stated.implications.has(rule)
   }
@@ -53,17 +39,10 @@ pub type Matcher {
 pub fn Matcher.new(stated: Definitions) -> Matcher {
   claim identical(result.stated, stated)
 
-  found = conditions.find(stated)
-  pairs = pairs_among(stated.terms, found)
-  parts = parts_among(stated.terms, found)
-
   Matcher {
     stated,
     broader: Multimap.of(stated.inclusions.keys().map(rule => (rule.narrow, rule.broad))),
-    conditions: found,
-    rights: Multimap.of(pairs),
-    lefts: Multimap.of(pairs.map(((left, right)) => (right, left))),
-    relations: Multimap.of(parts),
+    conditions: Conditions.new(stated),
     exclusive_lines: ExclusiveLines.new(stated),
     broader_relations: Multimap.of(
       stated.implications.keys().map(rule => (rule.narrow, rule.broad))
@@ -71,30 +50,6 @@ pub fn Matcher.new(stated: Definitions) -> Matcher {
     chains_by_first: Multimap.of(stated.chains.keys().map(chain => (chain.first, chain))),
     chains_by_second: Multimap.of(stated.chains.keys().map(chain => (chain.second, chain))),
   }
-}
-
-fn pairs_among(terms: Terms, ids: Set<TermId>) -> List<(TermId, TermId)> {
-  claim every id in ids {
-    if terms.get(id) is some(:both(left, right)) { result.has((left, right)) }
-  }
-
-  terms.ids().filter_map(id => {
-    if terms.get(id) is some(:both(left, right)) and ids.has(id) { (left, right) } else { none }
-  })
-}
-
-fn parts_among(terms: Terms, ids: Set<TermId>) -> List<(TermId, RelationId)> {
-  claim every id in ids {
-    if terms.get(id) is some(:related(relation, kind)) { result.has((kind, relation)) }
-  }
-
-  terms.ids().filter_map(id => {
-    if terms.get(id) is some(:related(relation, kind)) and ids.has(id) {
-      (kind, relation)
-    } else {
-      none
-    }
-  })
 }
 
 // Whether these steps could all be taken now, and conclude all that any such step does that the
@@ -242,12 +197,12 @@ fn Matcher.joins_as_left(self, known: Facts, subject: TermId, left: TermId) -> L
   prove every right: TermId {
     every whole: TermId {
       if is_ready(@stated, known, :joined(subject, left, right, whole)) {
-        @rights.get(left).has(right) and known.kinds_of(subject).has(right)
+        @conditions.partners(left, :left).has(right) and known.kinds_of(subject).has(right)
       }
     }
   }
 
-  shorter(@rights.get(left), known.kinds_of(subject))
+  shorter(@conditions.partners(left, :left), known.kinds_of(subject))
     .filter_map(right => @join(known, subject, left, right))
 }
 
@@ -266,12 +221,12 @@ fn Matcher.joins_as_right(self, known: Facts, subject: TermId, right: TermId) ->
   prove every left: TermId {
     every whole: TermId {
       if is_ready(@stated, known, :joined(subject, left, right, whole)) {
-        @lefts.get(right).has(left) and known.kinds_of(subject).has(left)
+        @conditions.partners(right, :right).has(left) and known.kinds_of(subject).has(left)
       }
     }
   }
 
-  shorter(@lefts.get(right), known.kinds_of(subject))
+  shorter(@conditions.partners(right, :right), known.kinds_of(subject))
     .filter_map(left => @join(known, subject, left, right))
 }
 
@@ -283,19 +238,9 @@ fn Matcher.join(self, known: Facts, subject: TermId, left: TermId, right: TermId
         and is_ready(@stated, known, step))
   }
 
-  whole = try @condition(:both(left, right))
+  whole = try @conditions.id_of(:both(left, right))
   if not (known.has(:under(subject, left)) and known.has(:under(subject, right))) { return none }
   :joined(subject, left, right, whole)
-}
-
-// Returns the term's id, if it's a condition.
-fn Matcher.condition(self, term: Term) -> TermId? {
-  claim every id: TermId {
-    (result == id) == (@stated.terms.get(id) == term and is_condition(@stated, id))
-  }
-
-  id = try @stated.terms.id_of(term)
-  if @conditions.has(id) { id } else { none }
 }
 
 fn Matcher.folds_of_kind(self, known: Facts, target: TermId, kind: TermId) -> List<Step> {
@@ -310,7 +255,7 @@ fn Matcher.folds_of_kind(self, known: Facts, target: TermId, kind: TermId) -> Li
     }
   }
 
-  if @relations.get(kind).is_empty() { return [] }
+  if @conditions.relations_to(kind).is_empty() { return [] }
   prove every step: Step {
     if step is :folded(subject, relation, _, _, _)
         and step.premises()[1] == :under(target, kind)
@@ -358,7 +303,7 @@ fn Matcher.fold(
         and is_allowed(@stated, step))
   }
 
-  :folded(subject, relation, target, kind, try @condition(:related(relation, kind)))
+  :folded(subject, relation, target, kind, try @conditions.id_of(:related(relation, kind)))
 }
 
 fn Matcher.chains_as_first(
