@@ -29,7 +29,7 @@ spec fn has_part(stated: Definitions, whole: TermId, part: TermId) -> Bool {
   }
 }
 
-// Which half of "A and B".
+// Which half of "A and B", or of "r then s".
 pub type Side = left | right
 
 // The conditions, indexed by their parts.

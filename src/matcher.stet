@@ -1,5 +1,5 @@
 // Finds the steps that a new fact makes possible, without searching all of the definitions.
-import ./conditions { Conditions }
+import ./conditions { Conditions, Side }
 import ./definitions { Chain, Definitions, Implication, Inclusion }
 import ./exclusive_lines { ExclusiveLines }
 import ./facts { Facts, Neighbor, are_ready, covers, is_ready }
@@ -60,6 +60,14 @@ pub spec fn are_all_from(stated: Definitions, known: Facts, fact: Fact, steps: [
   }
 }
 
+// The premise that a step with two has on this side.
+spec fn premise_on(step: Step, side: Side) -> Fact? {
+  match side {
+    :left => step.premises().get(0)
+    :right => step.premises().get(1)
+  }
+}
+
 pub fn Matcher.steps_from(self, known: Facts, fact: Fact) -> List<Step> {
   proved require known.has(fact)
 
@@ -80,8 +88,8 @@ fn Matcher.steps_from_kind(self, known: Facts, subject: TermId, kind: TermId) ->
   steps = @stated_steps(subject, kind)
     + @steps_from_form(subject, kind)
     + @steps_to_anything(subject, kind)
-    + @joins_as_left(known, subject, kind)
-    + @joins_as_right(known, subject, kind)
+    + @joins(known, subject, kind, :left)
+    + @joins(known, subject, kind, :right)
     + @folds_of_kind(known, subject, kind)
     + @exclusive_lines.clashes(known, subject, kind)
 
@@ -107,8 +115,8 @@ fn Matcher.steps_from_link(
 
   steps = @implied_steps(subject, relation, target)
     + @folds_of_link(known, subject, relation, target)
-    + @chains_as_first(known, subject, relation, target)
-    + @chains_as_second(known, subject, relation, target)
+    + @chains(known, subject, relation, target, :left)
+    + @chains(known, subject, relation, target, :right)
     + if known.has(:impossible(target)) {
       [Step.impossible_part(subject, relation, target)]
     } else {
@@ -182,52 +190,37 @@ fn Matcher.steps_to_anything(self, subject: TermId, kind: TermId) -> List<Step> 
   [:anything(subject, @stated.terms.id_of(:anything) else return [])]
 }
 
-fn Matcher.joins_as_left(self, known: Facts, subject: TermId, left: TermId) -> List<Step> {
-  proved require known.has(:under(subject, left))
+// Returns the steps that build an "A and B" which has the kind on this side.
+fn Matcher.joins(self, known: Facts, subject: TermId, kind: TermId, side: Side) -> List<Step> {
+  proved require known.has(:under(subject, kind))
 
   claim are_ready(@stated, known, result)
   claim every step: Step {
     if step is :joined(..)
-        and step.premises()[0] == :under(subject, left)
+        and premise_on(step, side) == :under(subject, kind)
         and is_ready(@stated, known, step) {
       result.has(step)
     }
   }
 
-  prove every right: TermId {
-    every whole: TermId {
-      if is_ready(@stated, known, :joined(subject, left, right, whole)) {
-        @conditions.partners(left, :left).has(right) and known.kinds_of(subject).has(right)
-      }
-    }
-  }
-
-  shorter(@conditions.partners(left, :left), known.kinds_of(subject))
-    .filter_map(right => @join(known, subject, left, right))
-}
-
-fn Matcher.joins_as_right(self, known: Facts, subject: TermId, right: TermId) -> List<Step> {
-  proved require known.has(:under(subject, right))
-
-  claim are_ready(@stated, known, result)
-  claim every step: Step {
-    if step is :joined(..)
-        and step.premises()[1] == :under(subject, right)
-        and is_ready(@stated, known, step) {
-      result.has(step)
-    }
-  }
-
+  others = shorter(@conditions.partners(kind, side), known.kinds_of(subject))
   prove every left: TermId {
-    every whole: TermId {
-      if is_ready(@stated, known, :joined(subject, left, right, whole)) {
-        @conditions.partners(right, :right).has(left) and known.kinds_of(subject).has(left)
+    every right: TermId {
+      every whole: TermId {
+        if is_ready(@stated, known, :joined(subject, left, right, whole)) {
+          match side {
+            :left => left != kind or others.has(right)
+            :right => right != kind or others.has(left)
+          }
+        }
       }
     }
   }
 
-  shorter(@conditions.partners(right, :right), known.kinds_of(subject))
-    .filter_map(left => @join(known, subject, left, right))
+  others.filter_map(other => match side {
+    :left => @join(known, subject, kind, other)
+    :right => @join(known, subject, other, kind)
+  })
 }
 
 fn Matcher.join(self, known: Facts, subject: TermId, left: TermId, right: TermId) -> Step? {
@@ -243,6 +236,8 @@ fn Matcher.join(self, known: Facts, subject: TermId, left: TermId, right: TermId
   :joined(subject, left, right, whole)
 }
 
+// Unlike those of a join or a chain, the two premises of a fold are different sorts of fact, and
+// each finds the other in its own index. So each has its own function.
 fn Matcher.folds_of_kind(self, known: Facts, target: TermId, kind: TermId) -> List<Step> {
   proved require known.has(:under(target, kind))
 
@@ -306,125 +301,87 @@ fn Matcher.fold(
   :folded(subject, relation, target, kind, try @conditions.id_of(:related(relation, kind)))
 }
 
-fn Matcher.chains_as_first(
+// Returns the steps that follow this link as that side of a chain.
+fn Matcher.chains(
   self,
   known: Facts,
-  subject: TermId,
-  first: RelationId,
-  middle: TermId,
+  from: TermId,
+  relation: RelationId,
+  to: TermId,
+  side: Side,
 ) -> List<Step> {
-  proved require known.has(:link(subject, first, middle))
+  proved require known.has(:link(from, relation, to))
 
   claim are_ready(@stated, known, result)
   claim every step: Step {
     if step is :chained(..)
-        and step.premises()[0] == :link(subject, first, middle)
+        and premise_on(step, side) == :link(from, relation, to)
         and is_ready(@stated, known, step) {
       result.has(step)
     }
   }
 
-  chains = @chains_by_first.get(first)
+  chains = match side {
+    :left => @chains_by_first.get(relation)
+    :right => @chains_by_second.get(relation)
+  }
+
   var steps = List<Step>()
   for at, chain in chains {
     invariant are_ready(@stated, known, steps)
-    invariant every done in chains[..at] {
-      every target: TermId {
-        if known.has(:link(middle, done.second, target)) {
-          steps.has(:chained(subject, middle, target, done))
-        }
+    invariant every step: Step {
+      if step is :chained(_, _, _, done)
+          and chains[..at].has(done)
+          and premise_on(step, side) == :link(from, relation, to)
+          and is_ready(@stated, known, step) {
+        steps.has(step)
       }
     }
 
-    steps.append(@chain_ends(known, subject, middle, chain))
+    steps.append(@steps_by_chain(known, from, to, chain, side))
   }
 
   steps
 }
 
-fn Matcher.chain_ends(
+fn Matcher.steps_by_chain(
   self,
   known: Facts,
-  subject: TermId,
-  middle: TermId,
+  from: TermId,
+  to: TermId,
   chain: Chain,
+  side: Side,
 ) -> List<Step> {
-  proved require known.has(:link(subject, chain.first, middle)), @stated.chains.has(chain)
-
-  claim are_ready(@stated, known, result)
-  claim every target: TermId {
-    if known.has(:link(middle, chain.second, target)) {
-      result.has(:chained(subject, middle, target, chain))
-    }
-  }
-
-  known.links_from(middle).filter_map(target => {
-    if target.relation != chain.second { return none }
-    Step.chained(subject, middle, target.term, chain)
-  })
-}
-
-fn Matcher.chains_as_second(
-  self,
-  known: Facts,
-  middle: TermId,
-  second: RelationId,
-  target: TermId,
-) -> List<Step> {
-  proved require known.has(:link(middle, second, target))
+  spec link = Fact.link(from, if side == :left { chain.first } else { chain.second }, to)
+  proved require known.has(link), @stated.chains.has(chain)
 
   claim are_ready(@stated, known, result)
   claim every step: Step {
-    if step is :chained(..)
-        and step.premises()[1] == :link(middle, second, target)
+    if step is :chained(_, _, _, used)
+        and used == chain
+        and premise_on(step, side) == link
         and is_ready(@stated, known, step) {
       result.has(step)
     }
+  } by {
+    if step is :chained(subject, _, target, _) {
+      prove side == :right
+        or known.links_from(to).has(Neighbor { relation: chain.second, term: target })
+      prove side == :left
+        or known.links_to(from).has(Neighbor { relation: chain.first, term: subject })
+    }
   }
 
-  chains = @chains_by_second.get(second)
-  var steps = List<Step>()
-  for at, chain in chains {
-    invariant are_ready(@stated, known, steps)
-    invariant every done in chains[..at] {
-      every subject: TermId {
-        if known.has(:link(subject, done.first, middle)) {
-          steps.has(:chained(subject, middle, target, done))
-        }
+  match side {
+    :left => known.links_from(to).filter_map(next => {
+      if next.relation == chain.second { Step.chained(from, to, next.term, chain) } else { none }
+    })
+    :right => known.links_to(from).filter_map(previous => {
+      if previous.relation == chain.first {
+        Step.chained(previous.term, from, to, chain)
+      } else {
+        none
       }
-    }
-
-    steps.append(@chain_starts(known, middle, target, chain))
+    })
   }
-
-  steps
-}
-
-fn Matcher.chain_starts(
-  self,
-  known: Facts,
-  middle: TermId,
-  target: TermId,
-  chain: Chain,
-) -> List<Step> {
-  proved require known.has(:link(middle, chain.second, target)), @stated.chains.has(chain)
-
-  claim are_ready(@stated, known, result)
-  claim every subject: TermId {
-    if known.has(:link(subject, chain.first, middle)) {
-      result.has(:chained(subject, middle, target, chain))
-    }
-  }
-
-  // This only makes the proof quicker.
-  prove every subject: TermId {
-    if known.has(:link(subject, chain.first, middle)) {
-      known.links_to(middle).has(Neighbor { relation: chain.first, term: subject })
-    }
-  }
-
-  known.links_to(middle).filter_map(source => {
-    if source.relation != chain.first { return none }
-    Step.chained(source.term, middle, target, chain)
-  })
 }
