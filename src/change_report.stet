@@ -1,14 +1,19 @@
 // Words how two versions of a catalog differ.
 import ./comparison { Comparison, Move, Shift }
-import ./definitions { LineNumber }
 import ./edits { Edits }
 import ./inference { Fact }
 import ./name_ids { NameId }
 import ./numbering { is_goal }
 import ./report
+import ./version { Version }
 
 // With `edits`, each change points to those that are behind it.
 pub data Reporter { compared: read Comparison, edits: Edits? }
+
+table File | label: Str {
+  older    | "old"
+  newer    | "new"
+}
 
 pub fn Reporter.text(self) -> Text {
   claim terminates
@@ -19,8 +24,11 @@ pub fn Reporter.text(self) -> Text {
   sections = [
     ("Added", changes.added.map(name => @name(name))),
     ("Removed", changes.removed.map(name => @name(name))),
-    ("Now impossible", changes.now_impossible.map(name => @now_impossible(name))),
-    ("No longer impossible", changes.no_longer_impossible.map(name => @no_longer_impossible(name))),
+    ("Now impossible", changes.now_impossible.map(name => @impossible_in(:newer, name))),
+    (
+      "No longer impossible",
+      changes.no_longer_impossible.map(name => @impossible_in(:older, name)),
+    ),
     (
       "Equivalent categories",
       changes.old_groups.map(members => "was {@equation(members)}")
@@ -37,12 +45,15 @@ pub fn Reporter.text(self) -> Text {
 
 fn Reporter.name(self, name: NameId) -> Text { @compared.names.text(name) }
 
-fn Reporter.now_impossible(self, name: NameId) -> Text {
-  @name(name) + @new_lines(@compared.newer.impossibility(name))
+fn Reporter.version(self, file: File) -> read Version {
+  match file {
+    :older => @compared.older
+    :newer => @compared.newer
+  }
 }
 
-fn Reporter.no_longer_impossible(self, name: NameId) -> Text {
-  @name(name) + @old_lines(@compared.older.impossibility(name))
+fn Reporter.impossible_in(self, file: File, name: NameId) -> Text {
+  @name(name) + @why(file, @version(file).impossibility(name))
 }
 
 fn Reporter.equation(self, members: [NameId]) -> Text {
@@ -51,8 +62,8 @@ fn Reporter.equation(self, members: [NameId]) -> Text {
 
 fn Reporter.placement(self, move: Move) -> Text {
   why = match move.shift {
-    :now_under => @new_lines(@compared.newer.placement(move.narrow, move.broad))
-    :no_longer_under => @old_lines(@compared.older.placement(move.narrow, move.broad))
+    :now_under => @why(:newer, @compared.newer.placement(move.narrow, move.broad))
+    :no_longer_under => @why(:older, @compared.older.placement(move.narrow, move.broad))
     :now_directly_under | :no_longer_directly_under => ""
   }
 
@@ -66,23 +77,15 @@ table verb(shift: Shift) -> Str {
   :no_longer_directly_under => "is no longer directly under"
 }
 
-fn Reporter.new_lines(self, goal: Fact) -> Text {
-  proved require is_goal(@compared.newer.deduced, goal)
+// Returns what --why appends to a change, for a fact that was deduced from this file.
+fn Reporter.why(self, file: File, goal: Fact) -> Text {
+  proved require is_goal(@version(file).deduced, goal)
 
   found = @edits else return ""
-  pointer("new", edits.behind(@compared.newer.deduced, goal, found.newer))
-}
-
-fn Reporter.old_lines(self, goal: Fact) -> Text {
-  proved require is_goal(@compared.older.deduced, goal)
-
-  found = @edits else return ""
-  pointer("old", edits.behind(@compared.older.deduced, goal, found.older))
-}
-
-fn pointer(file: Str, lines: [LineNumber]) -> Text {
+  edited = if file == :older { found.older } else { found.newer }
+  lines = edits.behind(@version(file).deduced, goal, edited)
   if lines.is_empty() { return "" }
 
   noun = if lines.size == 1 { "line" } else { "lines" }
-  "  ({file} {noun} {lines.map(line => "{line}").join(", ")})"
+  "  ({file.label} {noun} {lines.map(line => "{line}").join(", ")})"
 }

@@ -46,6 +46,9 @@ const now_impossible: u8 = 4
 // Why the command couldn't answer, as lines for standard error.
 data Stopped { exit_code: u8, messages: List<Text> }
 
+// A file that has no mistakes.
+data Loaded { source: Text, stated: Definitions }
+
 fn main() -> u8 {
   claim every explain(_, _, _) returned exit_code { result == exit_code }
   claim every compare(_, _, _) returned exit_code { result == exit_code }
@@ -60,7 +63,7 @@ fn main() -> u8 {
 fn run(command: Command) -> u8 {
   match command {
     :classify(file, options) => {
-      print(report.classification(reasoner.deduce(parse(file, read(file))), options.no_helpers))
+      print(report.classification(reasoner.deduce(load(file).stated), options.no_helpers))
       0
     }
     :explain(file, category, broader) => explain(file, category, broader)
@@ -71,19 +74,18 @@ fn run(command: Command) -> u8 {
 fn explain(file: cli.FileOrDash, category: Str, broader: Str?) -> u8 {
   // The exit code is 1 if the placement that was asked about doesn't follow, and otherwise 0.
   claim if succeeds {
-    any parse(_, _) returned stated {
-      find(stated, category) returns narrow
+    any load(_) returned loaded {
+      find(loaded.stated, category) returns narrow
         and if broader is some(name) {
-          find(stated, name) returns broad
-            and result == if follows(stated, :under(narrow, broad)) { 0 } else { 1 }
+          find(loaded.stated, name) returns broad
+            and result == if follows(loaded.stated, :under(narrow, broad)) { 0 } else { 1 }
         } else {
           result == 0
         }
     }
   }
 
-  source = read(file)
-  stated = parse(file, source)
+  Loaded { source, stated } = load(file)
   narrow = find(stated, category)
   wanted = if broader is some(name) { find(stated, name) } else { none }
   deduced = reasoner.deduce(stated)
@@ -104,8 +106,10 @@ fn compare(old_file: cli.FileOrDash, new_file: cli.FileOrDash, why: Bool) -> u8 
   }
 
   var messages = List<Text>()
-  (some(older), some(newer)) = (load(old_file, edit messages), load(new_file, edit messages))
-    else fail Stopped { exit_code: bad_input, messages }
+  (some(older), some(newer)) = (
+    try_load(old_file, edit messages),
+    try_load(new_file, edit messages),
+  ) else fail Stopped { exit_code: bad_input, messages }
 
   edited = if why { edits.between(older.source, newer.source) } else { none }
   before = reasoner.deduce(older.stated)
@@ -130,18 +134,26 @@ fn exit_code_for(compared: Comparison) -> u8 {
   if changes.is_empty() { 0 } else { changed }
 }
 
-data Loaded { source: Text, stated: Definitions }
-
 // If the file can't be used, this adds why to the messages, so that the next one is checked too.
-fn load(file: cli.FileOrDash, edit messages: List<Text>) -> Loaded? {
-  {
-    source = read(file)
-    stated = parse(file, source)
-    Loaded { source, stated }
-  } catch stopped {
+fn try_load(file: cli.FileOrDash, edit messages: List<Text>) -> Loaded? {
+  load(file) catch stopped {
     messages.extend(stopped.messages)
-    none
+    return none
   }
+}
+
+fn load(file: cli.FileOrDash) -> Loaded {
+  contents = io.reader_or_stdin(file.path()).read_all() catch e { fail stop(bad_input, "{e}") }
+  source = contents.into_text() else fail stop(bad_input, "{file.text()} has to be saved as UTF-8")
+  stated = parser.parse(source) catch refused {
+    messages = refused.mistakes.map(each => {
+      "{file.text()}:{each.line}:{each.mistake.column}: {each.mistake.message}"
+    })
+
+    fail Stopped { exit_code: bad_input, messages }
+  }
+
+  Loaded { source, stated }
 }
 
 fn find(stated: Definitions, argument: Str) -> TermId {
@@ -149,21 +161,6 @@ fn find(stated: Definitions, argument: Str) -> TermId {
 
   stated.find_category(names.from_argument(argument))
     else fail stop(bad_input, "the category {names.echoed(argument)} isn't declared")
-}
-
-fn read(file: cli.FileOrDash) -> Text {
-  contents = io.reader_or_stdin(file.path()).read_all() catch e { fail stop(bad_input, "{e}") }
-  contents.into_text() else fail stop(bad_input, "{file.text()} has to be saved as UTF-8")
-}
-
-fn parse(file: cli.FileOrDash, source: Str) -> Definitions {
-  parser.parse(source) catch refused {
-    messages = refused.mistakes.map(each => {
-      "{file.text()}:{each.line}:{each.mistake.column}: {each.mistake.message}"
-    })
-
-    fail Stopped { exit_code: bad_input, messages }
-  }
 }
 
 fn print(text: Str) {
