@@ -63,8 +63,9 @@ pub fn behind(deduced: Deductions, goal: Fact, edited: Set<LineNumber>) -> List<
 
 // Returns the line's words and marks, which are the same however they were written.
 fn wording(line: Str) -> List<Token> {
-  found = tokens.split(line) catch _ { panic("only files without mistakes are compared") }
-  found.map(each => if each.token is :name(name) { Token.name(name_key(name)) } else { each.token })
+  tokens.split_again(line).map(found => {
+    if found.token is :name(name) { Token.name(name_key(name)) } else { found.token }
+  })
 }
 
 fn only_in(own: [List<Token>], other: [List<Token>]) -> Set<LineNumber> {

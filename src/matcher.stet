@@ -85,13 +85,14 @@ fn Matcher.steps_from_kind(self, known: Facts, subject: TermId, kind: TermId) ->
 
   claim are_all_from(@stated, known, :under(subject, kind), result)
 
-  steps = @stated_steps(subject, kind)
-    + @steps_from_form(subject, kind)
-    + @steps_to_anything(subject, kind)
-    + @joins(known, subject, kind, :left)
-    + @joins(known, subject, kind, :right)
-    + @folds_of_kind(known, subject, kind)
-    + @exclusive_lines.clashes(known, subject, kind)
+  // This runs for nearly every fact, and appending is quicker here than joining the lists with +.
+  var steps = @stated_steps(subject, kind)
+  steps.append(@steps_from_form(subject, kind))
+  steps.append(@steps_to_anything(subject, kind))
+  steps.append(@joins(known, subject, kind, :left))
+  steps.append(@joins(known, subject, kind, :right))
+  steps.append(@folds_of_kind(known, subject, kind))
+  steps.append(@exclusive_lines.clashes(known, subject, kind))
 
   prove every step: Step {
     if is_ready(@stated, known, step) and step.premises().has(:under(subject, kind)) {
@@ -113,15 +114,11 @@ fn Matcher.steps_from_link(
 
   claim are_all_from(@stated, known, :link(subject, relation, target), result)
 
-  steps = @implied_steps(subject, relation, target)
-    + @folds_of_link(known, subject, relation, target)
-    + @chains(known, subject, relation, target, :left)
-    + @chains(known, subject, relation, target, :right)
-    + if known.has(:impossible(target)) {
-      [Step.impossible_part(subject, relation, target)]
-    } else {
-      []
-    }
+  var steps = @implied_steps(subject, relation, target)
+  steps.append(@folds_of_link(known, subject, relation, target))
+  steps.append(@chains(known, subject, relation, target, :left))
+  steps.append(@chains(known, subject, relation, target, :right))
+  if known.has(:impossible(target)) { steps.push(:impossible_part(subject, relation, target)) }
 
   prove every step: Step {
     if is_ready(@stated, known, step) and step.premises().has(:link(subject, relation, target)) {
@@ -203,7 +200,10 @@ fn Matcher.joins(self, known: Facts, subject: TermId, kind: TermId, side: Side) 
     }
   }
 
-  others = shorter(@conditions.partners(kind, side), known.kinds_of(subject))
+  partners = @conditions.partners(kind, side)
+  if partners.is_empty() { return [] }
+
+  others = shorter(partners, known.kinds_of(subject))
   prove every left: TermId {
     every right: TermId {
       every whole: TermId {

@@ -76,6 +76,13 @@ pub fn split(line: Str) -> List<Located> {
   found
 }
 
+// Splits a line that `split` has accepted, without searching its comment for line breaks again.
+pub fn split_again(line: Str) -> List<Located> {
+  var found = List<Located>()
+  add_tokens(edit found, line) catch _ { panic("the line was accepted before") }
+  found
+}
+
 // Some editors start a new line at these and some don't. If one has text on both sides, there's no
 // telling whether a comment or a statement was meant to end there.
 fn is_line_break(c: Char) -> Bool {
