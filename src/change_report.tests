@@ -84,42 +84,11 @@ test "a parent that becomes impossible is lost, but an impossible category has n
     """
 }
 
-// One version of a catalog, as the model sees it.
-type PlainVersion { market: model.Market, declared: List<Text> }
-
-fn plain(catalog: model.Catalog) -> PlainVersion {
-  PlainVersion { market: catalog.market(), declared: catalog.categories() }
+fn equations(tree: model.Tree, all: [Text]) -> List<Text> {
+  tree.duplicates(all).map(members => members.join(" = "))
 }
 
-fn PlainVersion.is_impossible(self, name: Str) -> Bool {
-  @declared.has(name) and @market.is_impossible(name)
-}
-
-fn PlainVersion.is_possible(self, name: Str) -> Bool {
-  @declared.has(name) and not @market.is_impossible(name)
-}
-
-fn PlainVersion.is_under(self, narrow: Str, broad: Str) -> Bool {
-  @is_possible(narrow) and @declared.has(broad) and @market.is_under(narrow, broad)
-}
-
-fn PlainVersion.is_equivalent(self, name: Str, other: Str) -> Bool {
-  @is_under(name, other) and @is_under(other, name)
-}
-
-fn PlainVersion.groups(self, all: [Text]) -> List<Text> {
-  all.filter_map(name => {
-    members = all.filter(other => @is_equivalent(name, other))
-    if members.size > 1 and members[0] == name { members.join(" = ") } else { none }
-  })
-}
-
-fn PlainVersion.parents(self, name: Str) -> List<Text> {
-  above = @declared.filter(other => @is_under(name, other) and not @is_under(other, name))
-  above.filter(far => not above.any(near => @is_under(near, far) and not @is_under(far, near)))
-}
-
-fn plain_placements(older: PlainVersion, newer: PlainVersion, all: [Text]) -> List<Text> {
+fn plain_placements(older: model.Tree, newer: model.Tree, all: [Text]) -> List<Text> {
   var lines = List<Text>()
   for name in all.filter(name => newer.is_possible(name)) {
     before = older.parents(name)
@@ -143,11 +112,11 @@ fn plain_placements(older: PlainVersion, newer: PlainVersion, all: [Text]) -> Li
 }
 
 // Writes the whole answer from the model, by the rules in NOTES.md.
-fn plain_answer(older: PlainVersion, newer: PlainVersion) -> Text {
+fn plain_answer(older: model.Tree, newer: model.Tree) -> Text {
   removed = older.declared.filter(name => not newer.declared.has(name))
   all = newer.declared + removed
-  was = older.groups(all).filter(group => not newer.groups(all).has(group))
-  now = newer.groups(all).filter(group => not older.groups(all).has(group))
+  was = equations(older, all).filter(group => not equations(newer, all).has(group))
+  now = equations(newer, all).filter(group => not equations(older, all).has(group))
   sections = [
     listed("Added", all.filter(name => not older.declared.has(name))),
     listed("Removed", removed),
@@ -173,7 +142,7 @@ test "the printed changes are just the model's on random revisions" {
   for seed in 0..1000 {
     (older, newer) = model.random_versions(seed)
     text = printed(older.text(), newer.text())
-    expect text == plain_answer(plain(older), plain(newer))
+    expect text == plain_answer(older.tree(), newer.tree())
     answers.push(text)
   }
 
@@ -235,7 +204,7 @@ fn plain_why(file: Str, own: model.Catalog, other: Str, narrow: Str, broad: Str?
 }
 
 fn plain_answer_with_why(older: model.Catalog, newer: model.Catalog) -> Text {
-  without_why = plain_answer(plain(older), plain(newer))
+  without_why = plain_answer(older.tree(), newer.tree())
   var text = "", title = ""
   for line in without_why.lines() {
     if not line.starts_with(" ") { title = line }

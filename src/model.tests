@@ -293,6 +293,50 @@ fn Market.make_fit(edit self, listing: Str, kind: Kind) {
   }
 }
 
+// How the categories of a catalog are related. An undeclared or impossible one is under no other.
+pub type Tree { market: Market, pub readonly declared: List<Text> }
+
+pub fn Catalog.tree(self) -> Tree { Tree { market: @market(), declared: @categories() } }
+
+pub fn Tree.is_impossible(self, name: Str) -> Bool {
+  @declared.has(name) and @market.is_impossible(name)
+}
+
+pub fn Tree.is_possible(self, name: Str) -> Bool {
+  @declared.has(name) and not @market.is_impossible(name)
+}
+
+pub fn Tree.is_under(self, narrow: Str, broad: Str) -> Bool {
+  @market.is_under(narrow, broad) and @is_possible(narrow) and @declared.has(broad)
+}
+
+pub fn Tree.is_equivalent(self, name: Str, other: Str) -> Bool {
+  @is_under(name, other) and @is_under(other, name)
+}
+
+// Returns the names that are equivalent to this one, in the order that they have in `all`.
+pub fn Tree.members(self, name: Str, all: [Text]) -> List<Text> {
+  all.filter(other => @is_equivalent(name, other))
+}
+
+// Returns the members of each group that has more than one, in that order too.
+pub fn Tree.duplicates(self, all: [Text]) -> List<List<Text>> {
+  all.filter_map(name => {
+    members = @members(name, all)
+    if members.size > 1 and members[0] == name { members } else { none }
+  })
+}
+
+// Returns the direct parents, by all of their names.
+pub fn Tree.parents(self, name: Str) -> List<Text> {
+  @narrowest(@declared.filter(other => @is_under(name, other) and not @is_under(other, name)))
+}
+
+// Leaves out each that's strictly broader than another.
+pub fn Tree.narrowest(self, all: [Text]) -> List<Text> {
+  all.filter(far => not all.any(near => @is_under(near, far) and not @is_under(far, near)))
+}
+
 // Whether a derivation's sentence follows from just the cited ones and that line of the catalog.
 pub fn Catalog.supports(self, sentence: Str, cited: [Text], line: Int?) -> Bool {
   var statements = cited.map(each => read_sentence(each)).map(((a, b)) => Statement.each_is(a, b))

@@ -41,74 +41,56 @@ test "only direct parents are shown, whatever was stated" {
     """
 }
 
-// Writes the whole report from the model, by the rules in NOTES.md.
-type PlainReport { market: model.Market, possible: List<Text>, hidden: List<Text> }
+// Writes the whole report from the model, by the rules in README.md and NOTES.md. `remaining` has
+// the categories that aren't left out of the tree.
+type PlainReport { tree: model.Tree, remaining: List<Text> }
 
-fn PlainReport.members(self, name: Str) -> List<Text> {
-  @possible.filter(other => @market.is_under(name, other) and @market.is_under(other, name))
+fn PlainReport.members(self, name: Str) -> List<Text> { @tree.members(name, @remaining) }
+
+// Returns the first remaining name of each group.
+fn PlainReport.leaders(self) -> List<Text> {
+  @remaining.filter(name => @members(name).first() == name)
 }
 
-fn PlainReport.leaders(self) -> List<Text> { @possible.filter(name => @members(name)[0] == name) }
-
-fn PlainReport.parents(self, name: Str) -> List<Text> {
-  above = @leaders().filter(other => other != name and @market.is_under(name, other))
-  above.filter(far => not above.any(near => near != far and @market.is_under(near, far)))
-}
-
-fn PlainReport.remaining(self, name: Str) -> List<Text> {
-  @members(name).filter(other => not @hidden.has(other))
-}
-
-// Returns the first remaining name of each place.
-fn PlainReport.places(self) -> List<Text> {
-  @possible.filter(name => @remaining(name).first() == name)
-}
-
-// Returns the places that a category reaches by moving up past the parents that are left out.
+// Returns the groups that a category reaches by moving up past the parents that are left out.
 fn PlainReport.reached(self, name: Str) -> List<Text> {
-  @parents(@members(name)[0]).flat_map(parent => {
-    if @remaining(parent).first() is some(first) { [first] } else { @reached(parent) }
+  @tree.parents(name).flat_map(parent => {
+    if @members(parent).first() is some(leader) { [leader] } else { @reached(parent) }
   })
 }
 
 // Only those that are still direct parents are listed.
 fn PlainReport.listed_under(self, name: Str) -> List<Text> {
   reached = @reached(name)
-  @possible.filter(far => {
-    reached.has(far) and not reached.any(near => near != far and @market.is_under(near, far))
-  })
+  @tree.narrowest(@remaining.filter(other => reached.has(other)))
 }
 
-fn PlainReport.tree(self, name: Str, parent: Str, edit shown: List<Text>) -> List<Text> {
-  if shown.has(name) { return ["{name} (see above)"] }
-  shown.push(name)
+fn PlainReport.rows(self, name: Str, parent: Str, edit visited: List<Text>) -> List<Text> {
+  if visited.has(name) { return ["{name} (see above)"] }
+  visited.push(name)
 
   others = @listed_under(name).filter(other => other != parent).join(", ")
   note = if others == "" { "" } else { " (also under {others})" }
-  var lines: List<Text> = [@remaining(name).join(" = ") + note]
-  for child in @places().filter(other => @listed_under(other).has(name)) {
-    lines.append(@tree(child, name, edit shown).map(line => "  {line}"))
+  var lines: List<Text> = [@members(name).join(" = ") + note]
+  for child in @leaders().filter(other => @listed_under(other).has(name)) {
+    lines.append(@rows(child, name, edit visited).map(line => "  {line}"))
   }
 
   lines
 }
 
 fn plain_report(catalog: model.Catalog, no_helpers: Bool = false) -> Text {
-  market = catalog.market()
-  impossible = catalog.categories().filter(name => market.is_impossible(name))
-  possible = catalog.categories().filter(name => not impossible.has(name))
-  hidden = possible.filter(name => no_helpers and model.is_helper(name))
-  plain = PlainReport { market, possible, hidden }
+  tree = catalog.tree()
+  remaining = tree.declared.filter(name => not (no_helpers and model.is_helper(name)))
+  plain = PlainReport { tree, remaining }
 
-  var hierarchy = List<Text>(), equivalent = List<Text>(), shown = List<Text>()
-  for name in plain.places() {
-    if plain.listed_under(name).is_empty() { hierarchy.append(plain.tree(name, "", edit shown)) }
-  }
-
+  var hierarchy = List<Text>(), visited = List<Text>()
   for name in plain.leaders() {
-    if plain.members(name).size > 1 { equivalent.push(plain.members(name).join(" = ")) }
+    if plain.listed_under(name).is_empty() { hierarchy.append(plain.rows(name, "", edit visited)) }
   }
 
+  equivalent = tree.duplicates(tree.declared).map(members => members.join(" = "))
+  impossible = tree.declared.filter(name => tree.is_impossible(name))
   "Hierarchy:{listed(hierarchy)}\n\nEquivalent categories:{listed(equivalent)}\n\n"
     + "Impossible categories:{listed(impossible)}\n"
 }
