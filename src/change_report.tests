@@ -1,12 +1,9 @@
-import ./answer
-import ./explanation { Explainer }
 import ./model
-import ./parser
-import ./reasoner
+import ./pipeline { deduced_from, explained }
 
 fn printed(older: Str, newer: Str, why: Bool = false) -> Text {
-  before = reasoner.deduce(parser.parse(older))
-  after = reasoner.deduce(parser.parse(newer))
+  before = deduced_from(older)
+  after = deduced_from(newer)
   compared = Comparison.new(before, after)
   Reporter { compared, edits: if why { edits.between(older, newer) } else { none } }.text()
 }
@@ -165,18 +162,7 @@ test "the printed changes are just the model's on random revisions" {
 
 // Returns the lines under "Definitions used" in what `explain` prints.
 fn cited_by_explain(source: Str, narrow: Str, broad: Str?) -> List<Int> {
-  deduced = reasoner.deduce(parser.parse(source))
-  ids = [narrow, broad else narrow].filter_map(name => {
-    deduced.stated.find_category(name.trim_chars("\""))
-  })
-
-  findings = if broad is none {
-    answer.about_category(deduced, ids[0])
-  } else {
-    answer.about_placement(deduced, ids[0], ids[1])
-  }
-
-  text = Explainer { deduced, source: source.lines() }.text(findings)
+  text = explained(source, narrow, broad)
   text.lines().filter_map(line => (try line.strip_prefix("    line ")).cut(':').0.to_int())
 }
 

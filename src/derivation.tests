@@ -1,10 +1,9 @@
 import ./model
-import ./parser
-import ./reasoner
+import ./pipeline { deduced_from }
 
 test "every fact has a derivation with no gap, no repeat and nothing spare" {
   for seed in 2000..2200 {
-    deduced = reasoner.deduce(parser.parse(model.random_catalog(seed).text()))
+    deduced = deduced_from(model.random_catalog(seed).text())
     for goal in deduced.known.steps.map(step => step.conclusion()) {
       steps = derive(deduced, goal) else panic("it was deduced")
       expect steps.last()?.conclusion() == goal
@@ -20,7 +19,7 @@ test "every fact has a derivation with no gap, no repeat and nothing spare" {
 }
 
 test "what wasn't deduced has no derivation" {
-  deduced = reasoner.deduce(parser.parse("category A\ncategory B is A"))
+  deduced = deduced_from("category A\ncategory B is A")
   [a, b] = deduced.stated.categories() else panic("there are two")
   expect derive(deduced, :under(a, b)) is none and derive(deduced, :impossible(a)) is none
   expect derive(deduced, :under(b, a)) == [Step.itself(b), Step.stated(b, b, a)]

@@ -1,16 +1,5 @@
-import ./answer
 import ./model
-import ./parser
-import ./reasoner
-
-fn explained(text: Str, narrow: Str, broad: Str? = none) -> Text {
-  deduced = reasoner.deduce(parser.parse(text))
-  explainer = Explainer { deduced, source: text.lines() }
-  subject = deduced.stated.find_category(narrow) else panic("it's declared")
-  name = broad else return explainer.text(answer.about_category(deduced, subject))
-  other = deduced.stated.find_category(name) else panic("it's declared")
-  explainer.text(answer.about_placement(deduced, subject, other))
-}
+import ./pipeline { all_explained, explained }
 
 const kits = """
   relation contains
@@ -129,17 +118,10 @@ fn expect_sound(derivation: Str, catalog: model.Catalog) {
 
 // Returns how many derivations there were.
 fn expect_all_sound(catalog: model.Catalog) -> Int {
-  text = catalog.text()
-  deduced = reasoner.deduce(parser.parse(text))
-  explainer = Explainer { deduced, source: text.lines() }
-  categories = deduced.stated.categories()
   var derivations = Set<Text>()
-  for narrow in categories {
-    answers = categories.map(broad => answer.about_placement(deduced, narrow, broad))
-    for findings in answers + [answer.about_category(deduced, narrow)] {
-      for part in explainer.text(findings).split_text("\n\n") {
-        if part.lines()[0].ends_with(":") { derivations.add(part.trim_end()) }
-      }
+  for text in all_explained(catalog.text()) {
+    for part in text.split_text("\n\n") {
+      if part.lines()[0].ends_with(":") { derivations.add(part.trim_end()) }
     }
   }
 

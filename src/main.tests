@@ -2,6 +2,7 @@
 import tasks
 import server/scenarios { CommandResult, run_command, start_command, write_file }
 import ./model
+import ./pipeline
 
 const kits = """
   relation contains
@@ -1057,10 +1058,7 @@ test "damaged input doesn't crash or hang the program" (position: u16, new_byte:
   if new_byte is some(byte) { input[index] = byte } else { input.truncate(index) }
   _ = tasks.isolated(limits: tasks.Limits { cpu: :total(1s), memory: 1 << 28 }, () => {
     source = input.utf8_lossy()
-    stated = parser.parse(source) catch _ { return 0 }
-    deduced = reasoner.deduce(stated)
-    explainer = Explainer { deduced, source: source.lines() }
-    answers = deduced.stated.categories().map(each => answer.about_category(deduced, each))
-    report.classification(deduced).size + answers.sum(findings => explainer.text(findings).size)
+    deduced = pipeline.deduced_from(source) catch _ { return 0 }
+    report.classification(deduced).size + pipeline.all_explained(source).sum(text => text.size)
   })
 }

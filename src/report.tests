@@ -1,9 +1,8 @@
 import ./model
-import ./parser
-import ./reasoner
+import ./pipeline { deduced_from }
 
 fn classified(text: Str, no_helpers: Bool = false) -> Text {
-  classification(reasoner.deduce(parser.parse(text)), no_helpers)
+  classification(deduced_from(text), no_helpers)
 }
 
 test "an empty file has nothing to report" {
