@@ -1,15 +1,13 @@
 #!/bin/sh
-# Runs the built program, $PROGRAM, on catalogs whose categories each list many features on one
-# line. Each run takes about a second, and would take minutes if its time grew with the square of
-# the catalog's size.
-set -eu
+# Runs each command on catalogs whose categories each list many features on one line. Each run takes
+# about a second, and would take minutes if its time grew with the square of the catalog's size.
+. "$(dirname "$0")/common.sh"
+time_limit=20
 
 # The report has to be the one that's printed when each feature has a line of its own.
-expect_quick() {
+expect_same_when_separate() {
   awk '$3 == "is" { gsub(/ and /, "\nevery " $2 " is ") } { print }' "$1" > separate
-  "$PROGRAM" classify separate > expected
-  timeout 20 "$PROGRAM" classify "$1" > out || { echo "$1: exit code $?"; exit 1; }
-  cmp out expected
+  expect_report_of separate "$1"
 }
 
 # 20,000 models have between a fifth and nearly all of 30 features, which are shuffled if $1 is 1.
@@ -36,13 +34,13 @@ models() {
 }
 
 models 0 > ordered
-expect_quick ordered
-timeout 20 "$PROGRAM" explain ordered Model0 Phone > out
-grep -qF 'every Model0 is Phone  (from 1)' out
-timeout 20 "$PROGRAM" compare ordered separate > out
+expect_same_when_separate ordered
+run explain ordered Model0 Phone
+expect_text out 'every Model0 is Phone  (from 1)'
+run compare ordered separate
 
 models 1 > shuffled
-expect_quick shuffled
+expect_same_when_separate shuffled
 
 # 10,000 kits each inherit the attributes of five parts, out of 2,000 that have about 20 of 30.
 awk 'BEGIN {
@@ -67,4 +65,4 @@ awk 'BEGIN {
     print ""
   }
 }' > kits
-expect_quick kits
+expect_same_when_separate kits

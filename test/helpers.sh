@@ -1,13 +1,7 @@
 #!/bin/sh
-# Runs `classify --no-helpers` of the built program, $PROGRAM, on large or tangled catalogs.
-set -eu
-
-# The tree has to be the one that's printed for a catalog that was written without the helpers.
-expect_same_report() {
-  "$PROGRAM" classify --no-helpers "$1" > out
-  "$PROGRAM" classify "$2" > expected
-  cmp out expected
-}
+# Runs `classify --no-helpers` on large or tangled catalogs. Each report has to be that of a catalog
+# that was written without the helpers.
+. "$(dirname "$0")/common.sh"
 
 # 100,000 kinds in a tree, with a helper between each one and its children.
 awk 'BEGIN {
@@ -20,7 +14,7 @@ awk 'BEGIN {
     print "category K" i " is K" parent > "wide_plain"
   }
 }'
-expect_same_report wide wide_plain
+expect_report_of wide_plain --no-helpers wide
 
 # 500 layers of two helpers, so there are 2^500 ways up from each leaf. Top isn't a direct parent.
 awk 'BEGIN {
@@ -34,7 +28,7 @@ awk 'BEGIN {
   }
 }' > ladder
 grep -v '^category _' ladder | sed 's/ and _.*//' > ladder_plain
-expect_same_report ladder ladder_plain
+expect_report_of ladder_plain --no-helpers ladder
 
 # A helper with 200 parents, which each have 200 of their own, and with 1,000 children.
 awk 'BEGIN {
@@ -48,4 +42,4 @@ awk 'BEGIN {
   for (i = 0; i < 1000; i++) print "category Leaf" i " is _Hub"
 }' > hub
 sed 's/_Hub$/'"$(sed -n 's/^category _Hub is //p' hub)"'/; /^category _/d' hub > hub_plain
-expect_same_report hub hub_plain
+expect_report_of hub_plain --no-helpers hub

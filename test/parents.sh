@@ -1,12 +1,8 @@
 #!/bin/sh
-# Runs the built program, $PROGRAM, on catalogs whose categories fall under many unrelated ones.
-# Each run takes a second or two, and would take minutes if those were compared pair by pair.
-set -eu
-
-# Runs the program, which has to succeed in good time, and saves what it prints in the file out.
-run() {
-  timeout 30 "$PROGRAM" "$@" > out || { echo "$*: exit code $?"; exit 1; }
-}
+# Runs `classify` and `compare` on catalogs whose categories fall under many unrelated ones. Each
+# run takes a second or two, and would take minutes if those were compared pair by pair.
+. "$(dirname "$0")/common.sh"
+time_limit=30
 
 # 500 chargers each fit 3,000 phones, since they have the plug that makes them UsbCChargers.
 awk 'BEGIN {
@@ -20,10 +16,7 @@ awk 'BEGIN {
   for (i = 0; i < 500; i++) print "category Model" i " is FastCharger and has_plug some UsbC"
 }' > deduced
 sed '/^category Model/s/$/ and UsbCCharger/' deduced > stated
-run classify stated
-mv out expected
-run classify deduced
-cmp out expected
+expect_report_of stated deduced
 run compare deduced stated
 
 # It has to be as quick whatever the broader categories are like, and whichever are deduced first.
@@ -38,9 +31,7 @@ expect_parents() {
     for (i = 0; i < 200; i++) print "category Leaf" i " has some Plug"
   }' > "chains-$1-$2-$3"
   run classify "chains-$1-$2-$3"
-  expected=$(($3 ? 200 : 200 * 5000 / $1))
-  found=$(grep -c '^ *Leaf' out)
-  [ "$found" = "$expected" ] || { echo "$*: expected $expected rows, but got $found"; exit 1; }
+  expect_lines $(($3 ? 200 : 200 * 5000 / $1)) '^ *Leaf'
 }
 
 for has_hub in 1 0; do
