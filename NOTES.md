@@ -5,7 +5,8 @@
 2. A category is placed under another, or called impossible, exactly when that follows from the
    definitions, whatever else is true of the listings. So a missing fact is never treated as false,
    no placement is missed, and a category under two kinds that exclude each other is always marked
-   impossible. `explain` says that a placement doesn't follow, and exits with 1, in just that case.
+   impossible. `explain` says that a placement doesn't follow, and exits with 1, exactly when it
+   doesn't.
 3. Two categories are reported as equivalent exactly when each falls under the other, and something
    could belong to them.
 4. The hierarchy lists only direct parents, and no placement is lost by leaving out the others.
@@ -37,8 +38,6 @@
 - Any other line break than LF or CR LF (a bare CR, VT, FF, NEL, U+2028 or U+2029) is a mistake if it
   has text on both sides, even in a comment. At either end of a line it counts as a space.
 - An `exclusive` line that lists a description twice is a mistake.
-- A description can nest 1,000 levels deep, where each `some` and each pair of parentheses is one
-  level. A deeper one is a mistake.
 - A file with any mistake gets no answer. One mistake is reported for each line that has any.
 
 ### `classify`
@@ -46,7 +45,7 @@
 - `classify` exits with 0 even if a category is impossible.
 - The report follows the order of declaration. Equivalent categories form one group in the tree,
   which goes by its first name wherever it's mentioned again.
-- A category with several parents appears under each, and its children are shown the first time.
+- The children of a category that has several parents are listed only under its first row.
 
 ### `classify --no-helpers`
 - Whether a name begins with `_` goes by the usual rule for names. So `＿` counts, and so does a `_`
