@@ -124,9 +124,7 @@ pub fn about_category(deduced: Deductions, category: TermId) -> List<Finding> {
   prove every parent in parents { is_parent(stated, none_hidden, category, parent) }
 
   // Each of these placements follows, so it was deduced and has a derivation.
-  prove every parent in parents { is_backed(deduced, :falls_under(category, parent)) } by {
-    known_is_exact(deduced, category, parent)
-  }
+  prove every parent in parents { is_backed(deduced, :falls_under(category, parent)) }
 
   // So do those of the equivalents, in both directions.
   prove every other in others {

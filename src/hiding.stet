@@ -197,7 +197,6 @@ fn remaining_above(
 
   ancestors = above(stated, groups, [leader])
   prove every other: TermId { ancestors.keys().has(other) == ancestors.has(other) }
-  prove every other, _ in new_leaders { ancestors.has(other) == is_ancestor(stated, leader, other) }
   ancestors.keys().filter(other => new_leaders.has(other))
 }
 

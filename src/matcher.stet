@@ -204,15 +204,13 @@ fn Matcher.joins(self, known: Facts, subject: TermId, kind: TermId, side: Side) 
   if partners.is_empty() { return [] }
 
   others = shorter(partners, known.kinds_of(subject))
-  prove every left: TermId {
-    every right: TermId {
-      every whole: TermId {
-        if is_ready(@stated, known, :joined(subject, left, right, whole)) {
-          match side {
-            :left => left != kind or others.has(right)
-            :right => right != kind or others.has(left)
-          }
-        }
+  prove every step: Step {
+    if step is :joined(_, left, right, _)
+        and premise_on(step, side) == :under(subject, kind)
+        and is_ready(@stated, known, step) {
+      @join(known, subject, left, right) == step and match side {
+        :left => left == kind and others.has(right)
+        :right => right == kind and others.has(left)
       }
     }
   }
@@ -328,7 +326,6 @@ fn Matcher.chains(
 
   var steps = List<Step>()
   for at, chain in chains {
-    invariant are_ready(@stated, known, steps)
     invariant every step: Step {
       if step is :chained(_, _, _, done)
           and chains[..at].has(done)

@@ -161,7 +161,6 @@ pub proof fn is_above_a_parent(
 
   claim any parent in parents { is_under(stated, parent, broad) }
 
-  broader_is_possible(stated, narrow, broad)
   has_a_leader(stated, hidden, broad)
   prove every between: TermId {
     if is_ancestor(stated, narrow, between)
@@ -170,7 +169,6 @@ pub proof fn is_above_a_parent(
       any parent in parents { is_under(stated, parent, broad) }
     }
   } by {
-    prove stated.terms.ids().has(between)
     is_above_a_parent(stated, hidden, narrow, parents, between)
   }
 }
