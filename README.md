@@ -206,7 +206,7 @@ A description can nest 1,000 levels deep, where each `some` and each pair of par
 level. A deeper one is a mistake.
 
 Most catalogs are quick. A generated one of 20,000 categories took under a second, and one of
-200,000 took 4 s and 300 MB. `--no-helpers` added about a quarter to that, `compare` costs as much
+200,000 took 3 s and 440 MB. `--no-helpers` can add a quarter to the time, `compare` costs as much
 as classifying both files, and `--why` added 2 s for 100,000 changes. These shapes cost more:
 - A large group of equivalents costs the square of its size, as when `means` is written for `is`
   throughout. 5,000 took 1.8 GB.
